@@ -3,12 +3,23 @@
 pub module
 
 import ./src/message
+import ./src/outbox
 import ./src/reading
+import ./src/ring
+import ./src/settings
+
+pub type Capacity = ring.Capacity
 
 pub type Time = reading.Time
 pub type Seconds = reading.Seconds
 pub type Level = reading.Level
 pub type Reading = reading.Reading
+
+pub type Settings = settings.Settings
+pub type Outbox = outbox.Outbox
+pub type Entry = ring.Entry
+pub type BadTime = outbox.BadTime
+pub type SlotTooSmall = outbox.SlotTooSmall
 
 pub type Message = message.Message
 pub type Damaged = message.Damaged

@@ -1,0 +1,66 @@
+// These tests take a reading each minute, and name it by its minute.
+const usual = Settings { interval: 60, capacity: 200 }
+
+// Returns the size of a slot that holds just so many small readings in one run.
+fn room_for(readings: Size) -> Size { 9 + readings }
+
+fn at_minute(minute: Int, level: i32 = 0) -> Reading { Reading { time: Time(minute * 60), level } }
+
+fn minutes(from: Int, to: Int) -> List<Int> { List.filled_by(to - from, i => from + i) }
+
+fn Outbox.record_calm(edit self, from: Int, to: Int) {
+  for minute in from..to { expect @record(at_minute(minute)) is none }
+}
+
+// Fills a slot, and returns the minutes of the readings in its message.
+fn Outbox.transmit(edit self, minute: Int, slot_size: Size) -> List<Int> {
+  var slot = List.filled(slot_size, u8(0))
+  size = @fill(edit slot, Time(minute * 60))
+  if size == 0 { return [] }
+  message.decode(slot[..size]).readings.map(each => Int(each.time) / 60)
+}
+
+test "an empty outbox has nothing to send" {
+  var outbox = Outbox(usual)
+  expect outbox.transmit(0, 99).is_empty()
+}
+
+test "a backlog goes out oldest first, and the ring notes when" {
+  var outbox = Outbox(usual)
+  outbox.record_calm(0, 25)
+  expect outbox.transmit(25, room_for(10)) == minutes(0, 10)
+  expect outbox.transmit(30, room_for(10)) == minutes(10, 20)
+  expect outbox.unsent == 5
+
+  entries = outbox.entries()
+  expect entries[19]
+    == Entry { reading: at_minute(19), sends: 1, first_sent: 1800, last_sent: 1800 }
+  expect entries[20].sends == 0
+}
+
+test "a full ring overwrites its oldest reading, and returns it only if it was never sent" {
+  var outbox = Outbox(usual)
+  outbox.record_calm(0, 200)
+  _ = outbox.transmit(200, room_for(10))
+  outbox.record_calm(200, 210)
+  expect outbox.record(at_minute(210)) == at_minute(10)
+  expect outbox.unsent == 200
+  expect outbox.transmit(211, 999) == minutes(11, 211)
+}
+
+test "a bad time or a small slot is refused, and changes nothing" {
+  var outbox = Outbox(usual)
+  outbox.record_calm(0, 3)
+  before = copy outbox
+  expect outbox.record(Reading { time: 601, level: 0 }) fails :between_intervals
+  expect outbox.record(at_minute(each(0, 1, 2), 7)) fails :already_recorded
+  expect outbox.transmit(3, 17) fails SlotTooSmall { size: 17 }
+  expect outbox == before
+}
+
+test "a reading from far in the future doesn't shut out the ones after it" {
+  var outbox = Outbox(usual)
+  for minute in [1, 70_000_000, 3, 4] { _ = outbox.record(at_minute(minute)) }
+  expect outbox.record(at_minute(70_000_000)) fails :already_recorded
+  expect outbox.transmit(5, 99) == [1, 70_000_000, 3, 4]
+}

@@ -1,0 +1,46 @@
+// A fixed ring of the latest readings, each with the history of its transmissions.
+
+import ./reading { Reading, Time }
+
+pub type Capacity = Size where it > 0
+
+pub data Entry {
+  reading: Reading,
+  sends: u32 = 0,
+
+  // These two mean nothing until the reading has been sent.
+  first_sent: Time = 0,
+  last_sent: Time = 0,
+}
+
+// A position counts from the oldest entry, so each one falls by 1 when an entry is overwritten.
+pub type Ring { entries: List<Entry>, oldest: Size = 0, pub readonly size: Size = 0 }
+  where oldest < entries.size and size <= entries.size
+
+pub fn Ring.new(capacity: Capacity) -> Ring {
+  Ring { entries: List.filled(capacity, Entry { reading: Reading { time: 0, level: 0 } }) }
+}
+
+pub fn Ring.at(self, position: Size) -> edit Entry {
+  require position < @size
+
+  @entries[@index(position)]
+}
+
+// Returns the entry that was overwritten, if the ring was full.
+pub fn Ring.push(edit self, entry: Entry) -> Entry? {
+  if @size < @entries.size {
+    @entries[@index(@size)] = entry
+    @size += 1
+    return none
+  }
+
+  overwritten = replace(edit @entries[@oldest], entry)
+  @oldest = @index(1)
+  overwritten
+}
+
+fn Ring.index(self, position: Size) -> Int {
+  unwrapped = @oldest + position
+  if unwrapped < @entries.size { unwrapped } else { unwrapped - @entries.size }
+}
