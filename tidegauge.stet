@@ -5,6 +5,7 @@ pub module
 import ./src/message
 import ./src/outbox
 import ./src/reading
+import ./src/receiver
 import ./src/ring
 import ./src/settings
 
@@ -20,6 +21,9 @@ pub type Outbox = outbox.Outbox
 pub type Entry = ring.Entry
 pub type BadTime = outbox.BadTime
 pub type SlotTooSmall = outbox.SlotTooSmall
+
+pub type Receiver = receiver.Receiver
+pub type WrongInterval = receiver.WrongInterval
 
 pub type Message = message.Message
 pub type Damaged = message.Damaged

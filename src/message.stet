@@ -125,6 +125,11 @@ pub fn decode(received: [u8]) -> Message fails Damaged {
   // A small message can't fill the caller's memory.
   claim if succeeds { 1 <= result.readings.size <= received.size }
 
+  // A receiver would put a time between two intervals in the wrong place.
+  claim if succeeds {
+    every reading in result.readings { reading.time % result.interval == 0 }
+  }
+
   last = received.find_last_where(byte => byte != 0) else fail :too_short
   if last <= interval_offset { fail :too_short }
   bytes = received[..last + 1]
