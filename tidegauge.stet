@@ -23,6 +23,8 @@ pub type BadTime = outbox.BadTime
 pub type SlotTooSmall = outbox.SlotTooSmall
 
 pub type Receiver = receiver.Receiver
+pub type Span = receiver.Span
+pub type Sample = receiver.Sample
 pub type WrongInterval = receiver.WrongInterval
 
 pub type Message = message.Message

@@ -18,6 +18,12 @@ const empty_page: Page = [Cell.empty; page_size]
 
 pub type Receiver { pub readonly interval: Seconds, pages: Map<Int, Page> }
 
+// A stretch of time, which includes both of its ends.
+pub data Span { first: Time, last: Time }
+
+// One point of the series. Its level is none if it's missing.
+pub data Sample { time: Time, level: Level? }
+
 // The message is probably from another gauge, whose readings would spoil this one's series.
 pub data WrongInterval { expected: Seconds, found: Seconds }
 
@@ -121,4 +127,59 @@ pub fn Receiver.level_at(self, time: Time) -> Level? {
 // Whether a time is missing because messages disagreed about its level.
 pub fn Receiver.is_disputed(self, time: Time) -> Bool {
   time % @interval == 0 and @cell(time / @interval) is :disputed
+}
+
+// Returns the earliest and the latest times that any message has had a reading for.
+pub fn Receiver.span(self) -> Span? {
+  numbers = @pages.keys()
+  first_page = try numbers.min()
+  last_page = try numbers.max()
+  first = @pages[first_page].find_where(cell => cell != :empty) else panic("a page is empty")
+  last = @pages[last_page].find_last_where(cell => cell != :empty) else panic("a page is empty")
+  @span_of_ticks(first_page * page_size + first, last_page * page_size + last)
+}
+
+// Returns a sample for each multiple of the interval in the span, in order.
+pub fn Receiver.series(self, span: Span) -> List<Sample> {
+  claim every sample in result {
+    span.first <= sample.time <= span.last and sample.level == @level_at(sample.time)
+  }
+
+  (first, last) = @ticks_in(span)
+  var samples = List<Sample>()
+  for tick in first..last + 1 {
+    time = Time(tick * @interval)
+    samples.push(Sample { time, level: @level_at(time) })
+  }
+
+  samples
+}
+
+// Returns each run of missing samples in `series(span)`, in order. A long gap costs no more than a
+// short one.
+pub fn Receiver.gaps(self, span: Span) -> List<Span> {
+  (first, last) = @ticks_in(span)
+  numbers = @pages.keys().filter(number => first / page_size <= number <= last / page_size)
+  var gaps = List<Span>(), gap_start = first
+  for number in numbers.sorted() {
+    for offset, cell in @pages[number] {
+      tick = number * page_size + offset
+      if cell is :known(_) and first <= tick <= last {
+        if gap_start < tick { gaps.push(@span_of_ticks(gap_start, tick - 1)) }
+        gap_start = tick + 1
+      }
+    }
+  }
+
+  if gap_start <= last { gaps.push(@span_of_ticks(gap_start, last)) }
+  gaps
+}
+
+// Returns the first and the last tick in a span. If it has none, the first is the greater.
+fn Receiver.ticks_in(self, span: Span) -> (Int, Int) {
+  (Int(span.first).ceil_div(@interval), Int(span.last) / @interval)
+}
+
+fn Receiver.span_of_ticks(self, first: Int, last: Int) -> Span {
+  Span { first: Time(first * @interval), last: Time(last * @interval) }
 }
