@@ -17,8 +17,10 @@ pub type Level = reading.Level
 pub type Reading = reading.Reading
 
 pub type Settings = settings.Settings
+pub type Repeats = settings.Repeats
 pub type Outbox = outbox.Outbox
 pub type Entry = ring.Entry
+pub type RingTooShort = outbox.RingTooShort
 pub type BadTime = outbox.BadTime
 pub type SlotTooSmall = outbox.SlotTooSmall
 

@@ -3,6 +3,7 @@
 import ./message { Writer, min_slot_size }
 import ./reading { Reading, Time }
 import ./ring { Entry, Ring }
+import ./schedule { Need }
 import ./settings { Settings }
 
 pub type Outbox {
@@ -14,7 +15,20 @@ pub type Outbox {
 
   // No reading in the ring is later than this, so one that is later can't be a duplicate.
   latest_time: Time = 0,
+
+  // The readings before this position need no more repeats, so a slot needn't look at them.
+  first_unfinished: Size = 0,
+  last_slot_time: Time = 0,
 } where unsent <= ring.size
+
+// Each reading would be overwritten before its last repeat was due.
+pub data RingTooShort { min_capacity: Size }
+
+pub RingTooShort is Shown {
+  fn text(self) -> Text {
+    "the ring needs at least {@min_capacity} readings to outlast the outage"
+  }
+}
 
 // Why a reading was refused.
 pub type BadTime = between_intervals | already_recorded
@@ -37,7 +51,9 @@ pub SlotTooSmall is Shown {
 }
 
 // This is the only call that allocates.
-pub fn Outbox.new(settings: Settings) -> Outbox {
+pub fn Outbox.new(settings: Settings) -> Outbox fails RingTooShort {
+  min_capacity = Int(settings.outage / settings.interval) + 1
+  if settings.capacity < min_capacity { fail RingTooShort { min_capacity } }
   Outbox { settings, ring: Ring(settings.capacity) }
 }
 
@@ -54,7 +70,11 @@ pub fn Outbox.record(edit self, reading: Reading) -> Reading? fails BadTime {
 
   was_all_unsent = @unsent == @ring.size
   overwritten = @ring.push(Entry { reading })
-  if overwritten is some(entry) and was_all_unsent { return entry.reading }
+  if overwritten is some(entry) {
+    if @first_unfinished > 0 { @first_unfinished -= 1 }
+    if was_all_unsent { return entry.reading }
+  }
+
   @unsent += 1
   none
 }
@@ -88,17 +108,60 @@ pub fn Outbox.fill(edit self, edit slot: [u8], now: Time) -> Size fails SlotTooS
   // A smaller slot would work until one wild level didn't fit, and held up all that came after it.
   if slot.size < min_slot_size { fail SlotTooSmall { size: slot.size } }
 
+  @skip_finished(now)
   var writer = Writer(@settings.interval)
-  while @unsent > 0 and @send(@ring.size - @unsent, now, edit writer, edit slot) { @unsent -= 1 }
+  _ = @send_unsent(now, edit writer, edit slot)
+    and @send_repeats(:due, now, edit writer, edit slot)
+    and @send_repeats(:owed, now, edit writer, edit slot)
   writer.finish(edit slot)
 }
 
-// Adds a reading to the message, or returns false if it doesn't fit.
+fn Outbox.skip_finished(edit self, now: Time) {
+  if now < @last_slot_time { @first_unfinished = 0 }
+  @last_slot_time = now
+  while @first_unfinished < @ring.size - @unsent and @need(@first_unfinished, now) == :finished {
+    @first_unfinished += 1
+  }
+}
+
+fn Outbox.need(self, position: Size, now: Time) -> Need {
+  schedule.need(@ring.at(position), now, @settings)
+}
+
+// Each of the `send` methods stops, and returns false, at the first reading that doesn't fit.
+fn Outbox.send_unsent(edit self, now: Time, edit writer: Writer, edit slot: [u8]) -> Bool {
+  while @unsent > 0 {
+    if not @send(@ring.size - @unsent, now, edit writer, edit slot) { return false }
+  }
+
+  true
+}
+
+// Readings that were sent together come due together, so they go out again as a run.
+fn Outbox.send_repeats(
+  edit self,
+  need: Need,
+  now: Time,
+  edit writer: Writer,
+  edit slot: [u8],
+) -> Bool {
+  for position in @first_unfinished..@ring.size {
+    if @need(position, now) != need { continue }
+    if not @send(position, now, edit writer, edit slot) { return false }
+  }
+
+  true
+}
+
 fn Outbox.send(edit self, position: Size, now: Time, edit writer: Writer, edit slot: [u8]) -> Bool {
   edit entry = @ring.at(position)
   if not writer.add(entry.reading, edit slot) { return false }
-  entry.first_sent = now
+  is_first = entry.sends == 0
+
+  // If the clock was set back to before the first transmission, the plan starts again.
+  if is_first or now < entry.first_sent { entry.first_sent = now }
   entry.last_sent = now
   entry.sends += 1
+  if is_first { @unsent -= 1 }
   true
 }

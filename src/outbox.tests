@@ -64,3 +64,40 @@ test "a reading from far in the future doesn't shut out the ones after it" {
   expect outbox.record(at_minute(70_000_000)) fails :already_recorded
   expect outbox.transmit(5, 99) == [1, 70_000_000, 3, 4]
 }
+
+test "a ring that can't outlast the outage is refused" {
+  expect Outbox(Settings { ..usual, capacity: 120 }) fails RingTooShort { min_capacity: 121 }
+  expect Outbox(Settings { ..usual, capacity: 121 }) succeeds
+}
+
+test "a repeat that's due waits for the unsent readings, and stays due" {
+  var outbox = Outbox(usual)
+  outbox.record_calm(0, 10)
+  _ = outbox.transmit(10, room_for(10))
+  outbox.record_calm(10, 25)
+  expect outbox.transmit(130, room_for(10)) == minutes(10, 20)
+
+  // Starting a second run takes two bytes.
+  expect outbox.transmit(135, room_for(10)) == minutes(20, 25) + minutes(0, 3)
+  expect outbox.transmit(140, room_for(10))[..7] == minutes(3, 10)
+}
+
+test "a repeat doesn't take room that's too small for an unsent reading" {
+  var outbox = Outbox(usual)
+  outbox.record_calm(0, 10)
+  _ = outbox.transmit(10, room_for(10))
+  outbox.record_calm(10, 16)
+  _ = outbox.record(at_minute(16, i32.max_value()))
+  expect outbox.transmit(130, room_for(10)) == minutes(10, 16)
+}
+
+test "readings that were sent while the clock was years ahead still get their repeats" {
+  var outbox = Outbox(usual)
+  outbox.record_calm(0, 10)
+  for minute in [70_000_000, 70_000_120, 70_000_125] { _ = outbox.transmit(minute, 99) }
+  expect outbox.first_unfinished == 10
+
+  expect outbox.transmit(15, 99) == minutes(0, 10)
+  expect outbox.first_unfinished == 0
+  expect outbox.need(0, 134 * 60) == :waiting and outbox.need(0, 135 * 60) == :due
+}

@@ -3,10 +3,19 @@
 import ./reading { Seconds }
 import ./ring { Capacity }
 
+// Each planned repeat halves a delay, and a delay has only 32 bits.
+pub type Repeats = Int where 1 <= it <= 16
+
 pub data Settings {
   // The time between readings. Every reading's time is a multiple of it.
   interval: Seconds,
 
   // How many readings the ring keeps.
   capacity: Capacity,
+
+  // The longest outage to outlast. The ring should span this and a few slots more.
+  outage: Seconds = 2 * 60 * 60,
+
+  // How many repeats to plan for every reading.
+  repeats: Repeats = 1,
 }

@@ -1,0 +1,53 @@
+// Decides when a reading that has been sent should be sent again.
+//
+// A reading's last planned repeat is due a whole `outage` after its first transmission, so that one
+// outage can't take both. Each earlier repeat is due after half the delay of the next. Any
+// transmission serves all the repeats that are due by then, so when room is scarce and repeats run
+// late, it's the early ones that give way.
+
+import ./reading { Time }
+import ./ring { Entry }
+import ./settings { Settings }
+
+pub type Need =
+  | due       // The time for a planned repeat has come.
+  | owed      // The plan is over, but one transmission had to serve several of its repeats.
+  | waiting   // It will need a repeat later.
+  | finished  // It needs no more, unless the clock is set back.
+
+pub fn need(entry: Entry, now: Time, settings: Settings) -> Need {
+  // A reading is never asked for twice in one slot.
+  claim if now == entry.last_sent { result is :waiting | :finished }
+
+  // We never give up on a reading that one outage could have kept from arriving.
+  claim if result == :finished { Int(entry.last_sent) - entry.first_sent >= settings.outage }
+
+  // The clock was set back. Waiting for it to catch up could take years.
+  if now < entry.last_sent { return :due }
+
+  repeats = settings.repeats
+  served = Int(entry.last_sent) - entry.first_sent
+  if served < settings.outage {
+    due_at = entry.first_sent + next_delay(served, settings.outage, repeats)
+    return if now >= due_at { :due } else { :waiting }
+  }
+
+  if entry.sends > repeats { return :finished }
+  shortest_delay = settings.outage >> (repeats - 1)
+  if now > entry.last_sent and now - entry.last_sent >= shortest_delay { :owed } else { :waiting }
+}
+
+// Returns the shortest planned delay that's longer than the one already served.
+fn next_delay(served: Int, outage: Int, repeats: Int) -> Int {
+  require served < outage
+
+  claim result > served
+
+  var delay = outage
+  for _ in 1..repeats {
+    if delay >> 1 <= served { break }
+    delay >>= 1
+  }
+
+  delay
+}
