@@ -18,6 +18,8 @@ pub type Reading = reading.Reading
 
 pub type Settings = settings.Settings
 pub type Repeats = settings.Repeats
+pub type ExtraRepeats = settings.ExtraRepeats
+pub type LevelChange = settings.LevelChange
 pub type Outbox = outbox.Outbox
 pub type Entry = ring.Entry
 pub type RingTooShort = outbox.RingTooShort

@@ -68,8 +68,16 @@ pub fn Outbox.record(edit self, reading: Reading) -> Reading? fails BadTime {
   if reading.time % @settings.interval != 0 { fail :between_intervals }
   @latest_time = @latest_time_with(reading.time)
 
+  newest = @ring.size - 1
+  is_sudden = newest >= 0 and schedule.is_sudden(@ring.at(newest).reading, reading, @settings)
+  if is_sudden {
+    // The receiver needs the reading before the change too, to see how large it was.
+    @ring.at(newest).is_sudden = true
+    @first_unfinished = min(@first_unfinished, newest)
+  }
+
   was_all_unsent = @unsent == @ring.size
-  overwritten = @ring.push(Entry { reading })
+  overwritten = @ring.push(Entry { reading, is_sudden })
   if overwritten is some(entry) {
     if @first_unfinished > 0 { @first_unfinished -= 1 }
     if was_all_unsent { return entry.reading }
@@ -111,6 +119,7 @@ pub fn Outbox.fill(edit self, edit slot: [u8], now: Time) -> Size fails SlotTooS
   @skip_finished(now)
   var writer = Writer(@settings.interval)
   _ = @send_unsent(now, edit writer, edit slot)
+    and @send_repeats(:urgent, now, edit writer, edit slot)
     and @send_repeats(:due, now, edit writer, edit slot)
     and @send_repeats(:owed, now, edit writer, edit slot)
   writer.finish(edit slot)

@@ -1,5 +1,5 @@
 // These tests take a reading each minute, and name it by its minute.
-const usual = Settings { interval: 60, capacity: 200 }
+const usual = Settings { interval: 60, capacity: 200, sudden_change: 50 }
 
 // Returns the size of a slot that holds just so many small readings in one run.
 fn room_for(readings: Size) -> Size { 9 + readings }
@@ -100,4 +100,22 @@ test "readings that were sent while the clock was years ahead still get their re
   expect outbox.transmit(15, 99) == minutes(0, 10)
   expect outbox.first_unfinished == 0
   expect outbox.need(0, 134 * 60) == :waiting and outbox.need(0, 135 * 60) == :due
+}
+
+test "both sides of a sudden change are repeated ahead of older, calm readings" {
+  var outbox = Outbox(usual)
+  outbox.record_calm(0, 30)
+  for minute in 30..40 { _ = outbox.record(at_minute(minute, -50)) }
+  expect outbox.transmit(40, room_for(40)) == minutes(0, 40)
+  expect outbox.transmit(160, room_for(10)) == [29, 30] + minutes(0, 6)
+}
+
+test "a finished reading is owed more repeats if a sudden change follows it" {
+  var outbox = Outbox(usual)
+  outbox.record_calm(0, 10)
+  for minute in [10, 130, 130] { _ = outbox.transmit(minute, 99) }
+  expect outbox.first_unfinished == 10
+
+  _ = outbox.record(at_minute(10, 50))
+  expect outbox.transmit(145, 99)[..2] == [10, 9]
 }

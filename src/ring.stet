@@ -6,6 +6,7 @@ pub type Capacity = Size where it > 0
 
 pub data Entry {
   reading: Reading,
+  is_sudden: Bool = false,  // The level changed suddenly just before or just after it.
   sends: u32 = 0,
 
   // These two mean nothing until the reading has been sent.

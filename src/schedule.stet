@@ -5,15 +5,24 @@
 // transmission serves all the repeats that are due by then, so when room is scarce and repeats run
 // late, it's the early ones that give way.
 
-import ./reading { Time }
+import ./reading { Reading, Time }
 import ./ring { Entry }
 import ./settings { Settings }
 
 pub type Need =
+  | urgent    // It's due, and is part of a sudden change.
   | due       // The time for a planned repeat has come.
   | owed      // The plan is over, but one transmission had to serve several of its repeats.
   | waiting   // It will need a repeat later.
   | finished  // It needs no more, unless the clock is set back.
+
+// Whether the level changed suddenly between two readings. The change is averaged over any readings
+// that were skipped, or the tide itself would look sudden after a pause.
+pub fn is_sudden(before: Reading, after: Reading, settings: Settings) -> Bool {
+  change = u64((Int(after.level) - before.level).abs())
+  elapsed = u64((Int(after.time) - before.time).abs())
+  change * settings.interval >= elapsed * settings.sudden_change
+}
 
 pub fn need(entry: Entry, now: Time, settings: Settings) -> Need {
   // A reading is never asked for twice in one slot.
@@ -22,14 +31,21 @@ pub fn need(entry: Entry, now: Time, settings: Settings) -> Need {
   // We never give up on a reading that one outage could have kept from arriving.
   claim if result == :finished { Int(entry.last_sent) - entry.first_sent >= settings.outage }
 
-  // The clock was set back. Waiting for it to catch up could take years.
-  if now < entry.last_sent { return :due }
+  // Nor on one that's part of a sudden change, until it has had its extra repeats.
+  claim if result == :finished and entry.is_sudden {
+    entry.sends >= 1 + settings.repeats + settings.extra_repeats
+  }
 
-  repeats = settings.repeats
+  when_due: Need = if entry.is_sudden { :urgent } else { :due }
+
+  // The clock was set back. Waiting for it to catch up could take years.
+  if now < entry.last_sent { return when_due }
+
+  repeats = settings.repeats + if entry.is_sudden { settings.extra_repeats } else { 0 }
   served = Int(entry.last_sent) - entry.first_sent
   if served < settings.outage {
     due_at = entry.first_sent + next_delay(served, settings.outage, repeats)
-    return if now >= due_at { :due } else { :waiting }
+    return if now >= due_at { when_due } else { :waiting }
   }
 
   if entry.sends > repeats { return :finished }

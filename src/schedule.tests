@@ -1,9 +1,9 @@
-import ./reading { Reading }
+const usual = Settings { interval: 10, capacity: 200, sudden_change: 50, outage: 100, repeats: 3 }
 
 // The repeats are due 25, 50 and 100 seconds after the first transmission, which was at 1000.
 fn calm_need(sends: u32, last_sent: Time, now: Time) -> Need {
   entry = Entry { reading: Reading { time: 0, level: 0 }, sends, first_sent: 1000, last_sent }
-  need(entry, now, Settings { interval: 1, capacity: 200, outage: 100, repeats: 3 })
+  need(entry, now, usual)
 }
 
 test calm_need {
@@ -17,4 +17,20 @@ test calm_need {
   3, 1100, 1124 => :waiting
   3, 1100, 1125 => :owed
   4, 1100, 1099 => :due
+}
+
+fn is_sudden_move_to(time: Time, level: i32) -> Bool {
+  is_sudden(Reading { time: 100, level: 0 }, Reading { time, level }, usual)
+}
+
+test is_sudden_move_to {
+  110, 49              => false
+  110, 50              => true
+  110, -49             => false
+  110, -50             => true
+  130, 149             => false
+  130, 150             => true
+  90, 49               => false
+  90, 50               => true
+  110, i32.min_value() => true
 }

@@ -5,6 +5,9 @@ import ./ring { Capacity }
 
 // Each planned repeat halves a delay, and a delay has only 32 bits.
 pub type Repeats = Int where 1 <= it <= 16
+pub type ExtraRepeats = Int where 0 <= it <= 16
+
+pub type LevelChange = u32 where it > 0
 
 pub data Settings {
   // The time between readings. Every reading's time is a multiple of it.
@@ -13,9 +16,16 @@ pub data Settings {
   // How many readings the ring keeps.
   capacity: Capacity,
 
+  // The smallest rise or fall in one interval that counts as sudden. It should be more than the
+  // site's fastest tide and its noise can make.
+  sudden_change: LevelChange,
+
   // The longest outage to outlast. The ring should span this and a few slots more.
   outage: Seconds = 2 * 60 * 60,
 
   // How many repeats to plan for every reading.
   repeats: Repeats = 1,
+
+  // How many more to plan for the readings on both sides of a sudden change.
+  extra_repeats: ExtraRepeats = 3,
 }
