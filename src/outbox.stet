@@ -19,6 +19,9 @@ pub type Outbox {
   // The readings before this position need no more repeats, so a slot needn't look at them.
   first_unfinished: Size = 0,
   last_slot_time: Time = 0,
+
+  // Where the next spare copies start.
+  sweep_position: Size = 0,
 } where unsent <= ring.size
 
 // Each reading would be overwritten before its last repeat was due.
@@ -80,6 +83,7 @@ pub fn Outbox.record(edit self, reading: Reading) -> Reading? fails BadTime {
   overwritten = @ring.push(Entry { reading, is_sudden })
   if overwritten is some(entry) {
     if @first_unfinished > 0 { @first_unfinished -= 1 }
+    if @sweep_position > 0 { @sweep_position -= 1 }
     if was_all_unsent { return entry.reading }
   }
 
@@ -122,6 +126,7 @@ pub fn Outbox.fill(edit self, edit slot: [u8], now: Time) -> Size fails SlotTooS
     and @send_repeats(:urgent, now, edit writer, edit slot)
     and @send_repeats(:due, now, edit writer, edit slot)
     and @send_repeats(:owed, now, edit writer, edit slot)
+    and @send_spare_copies(now, edit writer, edit slot)
   writer.finish(edit slot)
 }
 
@@ -157,6 +162,18 @@ fn Outbox.send_repeats(
   for position in @first_unfinished..@ring.size {
     if @need(position, now) != need { continue }
     if not @send(position, now, edit writer, edit slot) { return false }
+  }
+
+  true
+}
+
+// Spare room goes to a sweep around the ring, which carries on from slot to slot. That makes long,
+// cheap runs, and spaces the copies widely, which helps in an outage that's longer than planned.
+fn Outbox.send_spare_copies(edit self, now: Time, edit writer: Writer, edit slot: [u8]) -> Bool {
+  for _ in 0..@ring.size {
+    is_just_sent = @ring.at(@sweep_position).last_sent == now
+    if not is_just_sent and not @send(@sweep_position, now, edit writer, edit slot) { return false }
+    @sweep_position = if @sweep_position + 1 < @ring.size { @sweep_position + 1 } else { 0 }
   }
 
   true

@@ -119,3 +119,19 @@ test "a finished reading is owed more repeats if a sudden change follows it" {
   _ = outbox.record(at_minute(10, 50))
   expect outbox.transmit(145, 99)[..2] == [10, 9]
 }
+
+test "spare room sweeps around the ring" {
+  var outbox = Outbox(usual)
+  outbox.record_calm(0, 25)
+  _ = outbox.transmit(25, 99)
+  expect outbox.transmit(30, room_for(10)) == minutes(0, 10)
+  expect outbox.transmit(35, room_for(10)) == minutes(10, 20)
+  expect outbox.transmit(40, room_for(10)) == minutes(20, 25) + minutes(0, 3)
+}
+
+test "no reading is sent twice in the same second" {
+  var outbox = Outbox(usual)
+  outbox.record_calm(0, 5)
+  expect outbox.transmit(5, 99) == minutes(0, 5)
+  expect outbox.transmit(5, 99).is_empty()
+}
