@@ -1,0 +1,123 @@
+// Compares the outbox with a slow, plain version, which has a list in place of the ring, caches
+// nothing, and works out sizes from the format's description.
+import random
+import tidegauge { Outbox, Reading, Settings, Time }
+
+data Kept { reading: Reading, is_sudden: Bool = false, sent_at: List<Int> = [] }
+
+// `sweep_from` is the time of the reading that the sweep stopped at.
+type Model { settings: Settings, kept: List<Kept> = [], sweep_from: Time? = none }
+
+fn Model.record(edit self, reading: Reading) -> Reading? {
+  var is_sudden = false
+  if @kept.last()?.reading is some(before) {
+    intervals = (Int(reading.time) - before.time).abs() / @settings.interval
+    is_sudden = (Int(reading.level) - before.level).abs() / intervals >= @settings.sudden_change
+    if is_sudden { @kept[@kept.size - 1].is_sudden = true }
+  }
+
+  @kept.push(Kept { reading, is_sudden })
+  if @kept.size <= @settings.capacity { return none }
+  oldest = @kept.remove(0)
+  if @sweep_from == oldest.reading.time { @sweep_from = none }
+  if oldest.sent_at.is_empty() { oldest.reading } else { none }
+}
+
+type Turn = unsent | sudden | planned | owed | spare
+
+fn Model.turn(self, kept: Kept, now: Int) -> Turn {
+  first = kept.sent_at.min() else return :unsent
+  last = kept.sent_at[kept.sent_at.size - 1]
+  repeats = @settings.repeats + if kept.is_sudden { @settings.extra_repeats } else { 0 }
+  delays = List.filled_by(repeats, halvings => Int(@settings.outage) / 2.pow(halvings))
+  if now < last or delays.any(delay => last < first + delay <= now) {
+    return if kept.is_sudden { :sudden } else { :planned }
+  }
+
+  has_waited = delays.any(delay => now - last >= delay)
+  is_plan_over = delays.all(delay => first + delay <= last)
+  if is_plan_over and kept.sent_at.size < 1 + repeats and has_waited { :owed } else { :spare }
+}
+
+fn Model.fill(edit self, slot_size: Int, now: Int) -> List<Reading> {
+  start = @kept.find_where(kept => kept.reading.time == @sweep_from) else 0
+  queue = List
+    .filled_by(@kept.size, at => at)
+    .filter(at => @kept[at].sent_at.last() != now)
+    .sorted_by(at => {
+      turn = @turn(@kept[at], now)
+      (Int(turn), turn == :spare and at < start)
+    })
+
+  var sent = List<Reading>()
+  for at in queue {
+    reading = @kept[at].reading
+    if @turn(@kept[at], now) == :spare { @sweep_from = reading.time }
+    if message_size(@settings.interval, sent + [reading]) > slot_size { return sent }
+    sent.push(reading)
+    @kept[at].sent_at.push(now)
+  }
+
+  @sweep_from = @kept.get(start).map(kept => kept.reading.time)
+  sent
+}
+
+fn message_size(interval: Int, readings: [Reading]) -> Int {
+  var size = 8 + varint_size(interval) + varint_size(zigzag(readings[0].level) + 1)
+  for i in 1..readings.size {
+    steps = (Int(readings[i].time) - readings[i - 1].time) / interval
+    if steps != 1 { size += 1 + varint_size(zigzag(steps)) }
+    size += varint_size(zigzag(Int(readings[i].level) - readings[i - 1].level) + 1)
+  }
+
+  size
+}
+
+fn zigzag(n: Int) -> Int {
+  if n >= 0 { 2 * n } else { -2 * n - 1 }
+}
+
+fn varint_size(n: Int) -> Int { n.to_radix(2).size.ceil_div(7) }
+
+test "the outbox sends what the plain version does, even with a bad clock and sensor" (seed: u64) {
+  var rng = random.new(seed)
+  capacity = rng.between(1, 40)
+  interval = [2, 60, 360][rng.below(3)]
+  settings = Settings {
+    interval: u32(interval),
+    capacity,
+    sudden_change: 50,
+    outage: u32(rng.between(1, capacity * interval - 1)),
+    repeats: [1, 1, 2, 3, 16][rng.below(5)],
+    extra_repeats: [0, 1, 3, 16][rng.below(4)],
+  }
+
+  var outbox = Outbox(settings), model = Model { settings }, tick = 100_000, level = 0
+  slot_chance = 0.05 + 0.6 * rng.float()
+  largest_slot = rng.between(18, 60)
+  for _ in 0..400 {
+    if rng.chance(0.03) { tick += rng.between(-20, 20) }
+    clock = (if rng.chance(0.01) { 10_000_000 } else { tick }) * interval
+    if rng.chance(slot_chance) {
+      now = clock + rng.below(2)
+      var slot = List.filled(rng.between(18, largest_slot), u8(0))
+      size = outbox.fill(edit slot, Time(now))
+      sent = if size == 0 { List<Reading>() } else { tidegauge.decode(slot[..size]).readings }
+      expect sent == model.fill(slot.size, now)
+    } else {
+      tick += 1
+      level += rng.between(-52, 52)
+      measured = if rng.chance(0.02) { i32.wrap(rng.next()) } else { i32(level) }
+      reading = Reading { time: Time(clock), level: measured }
+      if model.kept.any(kept => kept.reading.time == clock) {
+        expect outbox.record(reading) fails :already_recorded
+      } else {
+        expect outbox.record(reading) == model.record(reading)
+      }
+    }
+
+    expect outbox.unsent == model.kept.count(kept => kept.sent_at.is_empty())
+    expect outbox.entries().map(entry => (entry.reading, entry.is_sudden, Int(entry.sends)))
+      == model.kept.map(kept => (kept.reading, kept.is_sudden, Int(kept.sent_at.size)))
+  }
+}
