@@ -20,6 +20,7 @@ pub type Settings = settings.Settings
 pub type Repeats = settings.Repeats
 pub type ExtraRepeats = settings.ExtraRepeats
 pub type LevelChange = settings.LevelChange
+pub type Margin = settings.Margin
 pub type Outbox = outbox.Outbox
 pub type Entry = ring.Entry
 pub type RingTooShort = outbox.RingTooShort

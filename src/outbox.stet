@@ -16,6 +16,9 @@ pub type Outbox {
   // No reading in the ring is later than this, so one that is later can't be a duplicate.
   latest_time: Time = 0,
 
+  // How many of the next readings are still part of the last sudden change.
+  margin_left: Size = 0,
+
   // The readings before this position need no more repeats, so a slot needn't look at them.
   first_unfinished: Size = 0,
   last_slot_time: Time = 0,
@@ -71,13 +74,12 @@ pub fn Outbox.record(edit self, reading: Reading) -> Reading? fails BadTime {
   if reading.time % @settings.interval != 0 { fail :between_intervals }
   @latest_time = @latest_time_with(reading.time)
 
-  newest = @ring.size - 1
-  is_sudden = newest >= 0 and schedule.is_sudden(@ring.at(newest).reading, reading, @settings)
-  if is_sudden {
-    // The receiver needs the reading before the change too, to see how large it was.
-    @ring.at(newest).is_sudden = true
-    @first_unfinished = min(@first_unfinished, newest)
+  if @ring.size > 0 and schedule.is_sudden(@ring.at(@ring.size - 1).reading, reading, @settings) {
+    @mark_sudden_change()
   }
+
+  is_sudden = @margin_left > 0
+  if is_sudden { @margin_left -= 1 }
 
   was_all_unsent = @unsent == @ring.size
   overwritten = @ring.push(Entry { reading, is_sudden })
@@ -89,6 +91,14 @@ pub fn Outbox.record(edit self, reading: Reading) -> Reading? fails BadTime {
 
   @unsent += 1
   none
+}
+
+// Marks the margins of a change between the newest reading and the next one.
+fn Outbox.mark_sudden_change(edit self) {
+  start = max(@ring.size - @settings.sudden_margin, 0)
+  for position in start..@ring.size { @ring.at(position).is_sudden = true }
+  @first_unfinished = min(@first_unfinished, start)
+  @margin_left = @settings.sudden_margin
 }
 
 // Returns the latest of this time and those in the ring, and fails if the ring already has it.

@@ -1,5 +1,5 @@
 // These tests take a reading each minute, and name it by its minute.
-const usual = Settings { interval: 60, capacity: 200, sudden_change: 50 }
+const usual = Settings { interval: 60, capacity: 200, sudden_change: 50, sudden_margin: 1 }
 
 // Returns the size of a slot that holds just so many small readings in one run.
 fn room_for(readings: Size) -> Size { 9 + readings }
@@ -134,4 +134,14 @@ test "no reading is sent twice in the same second" {
   outbox.record_calm(0, 5)
   expect outbox.transmit(5, 99) == minutes(0, 5)
   expect outbox.transmit(5, 99).is_empty()
+}
+
+test "the usual margin covers the flat crest of a wave" {
+  var outbox = Outbox(Settings { interval: 60, capacity: 200, sudden_change: 50 })
+  for minute, level in [i32(0), 0, 0, 0, 300, 340, 360, 340, 300, 0, 0, 0, 0] {
+    _ = outbox.record(at_minute(minute, level))
+  }
+
+  expect outbox.entries().map(entry => Int(entry.is_sudden))
+    == [0, 1, 1, 1, 1, 1, 1, 1, 1, 1, 1, 1, 0]
 }

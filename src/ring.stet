@@ -6,7 +6,7 @@ pub type Capacity = Size where it > 0
 
 pub data Entry {
   reading: Reading,
-  is_sudden: Bool = false,  // The level changed suddenly just before or just after it.
+  is_sudden: Bool = false,  // It's within the margin of a sudden change.
   sends: u32 = 0,
 
   // These two mean nothing until the reading has been sent.

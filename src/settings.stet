@@ -7,6 +7,7 @@ import ./ring { Capacity }
 pub type Repeats = Int where 1 <= it <= 16
 pub type ExtraRepeats = Int where 0 <= it <= 16
 
+pub type Margin = Size where it > 0
 pub type LevelChange = u32 where it > 0
 
 pub data Settings {
@@ -26,6 +27,10 @@ pub data Settings {
   // How many repeats to plan for every reading.
   repeats: Repeats = 1,
 
-  // How many more to plan for the readings on both sides of a sudden change.
+  // How many more to plan for a reading that's part of a sudden change.
   extra_repeats: ExtraRepeats = 3,
+
+  // How many readings on each side of a sudden change are part of it. A wave is flat at its crest,
+  // so a margin of 1 can leave out the reading that matters most.
+  sudden_margin: Margin = 3,
 }

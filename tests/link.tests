@@ -56,14 +56,14 @@ test "an outage that's longer than the ring leaves one gap" {
 
 test "in tight slots, a sudden change gets four repeats, and calm water gets one" {
   sent = transmissions(25, 5)
-  expect minutes_sent(sent, each(surge_minute - 1, surge_minute)) == [700, 715, 730, 760, 820]
-  expect minutes_sent(sent, surge_minute - 2) is [700, repeat] and repeat >= 820
+  expect minutes_sent(sent, surge_minute - each(0..=3)) == [700, 715, 730, 760, 820]
+  expect minutes_sent(sent, surge_minute - 4) is [700, repeat] and repeat >= 820
 }
 
 test "a sudden change gets its extra repeats even if slots are further apart than its plan" {
   sent = transmissions(150, 60)
   expect minutes_sent(sent, surge_minute) == [720, 780, 840, 900, 960]
-  expect minutes_sent(sent, surge_minute - 2).size < 5
+  expect minutes_sent(sent, surge_minute - 4).size < 5
 }
 
 test "whatever is lost, damaged, doubled or reordered, the series is exact or missing" (seed: u64) {

@@ -3,24 +3,36 @@
 import random
 import tidegauge { Outbox, Reading, Settings, Time }
 
-data Kept { reading: Reading, is_sudden: Bool = false, sent_at: List<Int> = [] }
+data Kept { reading: Reading, number: Int, sent_at: List<Int> = [] }
 
-// `sweep_from` is the time of the reading that the sweep stopped at.
-type Model { settings: Settings, kept: List<Kept> = [], sweep_from: Time? = none }
+// `sweep_from` is the time of the reading that the sweep stopped at, and `changes` has the number
+// of each reading that came just after a sudden change.
+type Model {
+  settings: Settings,
+  kept: List<Kept> = [],
+  sweep_from: Time? = none,
+  changes: List<Int> = [],
+}
 
 fn Model.record(edit self, reading: Reading) -> Reading? {
-  var is_sudden = false
-  if @kept.last()?.reading is some(before) {
-    intervals = (Int(reading.time) - before.time).abs() / @settings.interval
-    is_sudden = (Int(reading.level) - before.level).abs() / intervals >= @settings.sudden_change
-    if is_sudden { @kept[@kept.size - 1].is_sudden = true }
+  var number = 0
+  if @kept.last() is some(before) {
+    number = before.number + 1
+    intervals = (Int(reading.time) - before.reading.time).abs() / @settings.interval
+    change = (Int(reading.level) - before.reading.level).abs()
+    if change / intervals >= @settings.sudden_change { @changes.push(number) }
   }
 
-  @kept.push(Kept { reading, is_sudden })
+  @kept.push(Kept { reading, number })
   if @kept.size <= @settings.capacity { return none }
   oldest = @kept.remove(0)
   if @sweep_from == oldest.reading.time { @sweep_from = none }
   if oldest.sent_at.is_empty() { oldest.reading } else { none }
+}
+
+fn Model.is_sudden(self, kept: Kept) -> Bool {
+  margin = @settings.sudden_margin
+  @changes.any(after => after - margin <= kept.number < after + margin)
 }
 
 type Turn = unsent | sudden | planned | owed | spare
@@ -28,10 +40,10 @@ type Turn = unsent | sudden | planned | owed | spare
 fn Model.turn(self, kept: Kept, now: Int) -> Turn {
   first = kept.sent_at.min() else return :unsent
   last = kept.sent_at[kept.sent_at.size - 1]
-  repeats = @settings.repeats + if kept.is_sudden { @settings.extra_repeats } else { 0 }
+  repeats = @settings.repeats + if @is_sudden(kept) { @settings.extra_repeats } else { 0 }
   delays = List.filled_by(repeats, halvings => Int(@settings.outage) / 2.pow(halvings))
   if now < last or delays.any(delay => last < first + delay <= now) {
-    return if kept.is_sudden { :sudden } else { :planned }
+    return if @is_sudden(kept) { :sudden } else { :planned }
   }
 
   has_waited = delays.any(delay => now - last >= delay)
@@ -90,6 +102,7 @@ test "the outbox sends what the plain version does, even with a bad clock and se
     outage: u32(rng.between(1, capacity * interval - 1)),
     repeats: [1, 1, 2, 3, 16][rng.below(5)],
     extra_repeats: [0, 1, 3, 16][rng.below(4)],
+    sudden_margin: rng.between(1, 4),
   }
 
   var outbox = Outbox(settings), model = Model { settings }, tick = 100_000, level = 0
@@ -118,6 +131,6 @@ test "the outbox sends what the plain version does, even with a bad clock and se
 
     expect outbox.unsent == model.kept.count(kept => kept.sent_at.is_empty())
     expect outbox.entries().map(entry => (entry.reading, entry.is_sudden, Int(entry.sends)))
-      == model.kept.map(kept => (kept.reading, kept.is_sudden, Int(kept.sent_at.size)))
+      == model.kept.map(kept => (kept.reading, model.is_sudden(kept), Int(kept.sent_at.size)))
   }
 }
