@@ -62,9 +62,18 @@ pub inline fn Writer.add(edit self, reading: Reading, edit slot: [u8]) -> Bool {
   claim if old @size == 0 and slot.size >= min_slot_size { result }
 
   level_code = leb128.zigzag(Int(reading.level) - @previous.level) + 1
-  level_size = varint_size(level_code)
   elapsed = Int(reading.time) - @previous.time
   var at: Int = @size
+
+  // Nearly every reading carries on a run with a small change.
+  if elapsed == @interval and level_code < 0x80 and 0 < at < slot.size {
+    slot[at] = u8(level_code)
+    @size = at + 1
+    @previous = reading
+    return true
+  }
+
+  level_size = varint_size(level_code)
   if at == 0 {
     if interval_offset + varint_size(@interval) + level_size > slot.size { return false }
     slot.store_le32(time_offset, reading.time)

@@ -189,7 +189,13 @@ fn Outbox.send_spare_copies(edit self, now: Time, edit writer: Writer, edit slot
   true
 }
 
-fn Outbox.send(edit self, position: Size, now: Time, edit writer: Writer, edit slot: [u8]) -> Bool {
+inline fn Outbox.send(
+  edit self,
+  position: Size,
+  now: Time,
+  edit writer: Writer,
+  edit slot: [u8],
+) -> Bool {
   edit entry = @ring.at(position)
   if not writer.add(entry.reading, edit slot) { return false }
   is_first = entry.sends == 0
