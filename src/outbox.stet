@@ -26,6 +26,9 @@ pub type Outbox {
   // Where the next spare copies start.
   sweep_position: Size = 0,
 } where unsent <= ring.size
+  claim every position in 0..@ring.size {
+    (@ring.at(position).sends == 0) == (position >= @ring.size - @unsent)
+  }
 
 // Each reading would be overwritten before its last repeat was due.
 pub data RingTooShort { min_capacity: Size }
@@ -56,7 +59,7 @@ pub SlotTooSmall is Shown {
   }
 }
 
-// This is the only call that allocates.
+// Allocates the whole ring, so that `record` and `fill` never have to.
 pub fn Outbox.new(settings: Settings) -> Outbox fails RingTooShort {
   min_capacity = Int(settings.outage / settings.interval) + 1
   if settings.capacity < min_capacity { fail RingTooShort { min_capacity } }
@@ -69,7 +72,20 @@ pub fn Outbox.new(settings: Settings) -> Outbox fails RingTooShort {
 // Times needn't rise. If they had to, one reading from a clock that jumped ahead would shut out all
 // the good ones after it.
 pub fn Outbox.record(edit self, reading: Reading) -> Reading? fails BadTime {
+  claim if succeeds { @ring.at(@ring.size - 1).reading == reading and @unsent > 0 }
+  claim if fails { identical(self, old self) }
   claim never allocates
+
+  // No unsent reading is lost silently.
+  claim if succeeds {
+    if result is some(lost) {
+      lost == (old self).ring.at(0).reading
+        and (old self).ring.at(0).sends == 0
+        and @unsent == old @unsent
+    } else {
+      @unsent == old @unsent + 1
+    }
+  }
 
   if reading.time % @settings.interval != 0 { fail :between_intervals }
   @latest_time = @latest_time_with(reading.time)
@@ -95,6 +111,11 @@ pub fn Outbox.record(edit self, reading: Reading) -> Reading? fails BadTime {
 
 // Marks the margins of a change between the newest reading and the next one.
 fn Outbox.mark_sudden_change(edit self) {
+  claim @unsent == old @unsent and @ring.size == old @ring.size
+  claim every position in 0..@ring.size {
+    @ring.at(position).reading == (old self).ring.at(position).reading
+  }
+
   start = max(@ring.size - @settings.sudden_margin, 0)
   for position in start..@ring.size { @ring.at(position).is_sudden = true }
   @first_unfinished = min(@first_unfinished, start)
@@ -125,6 +146,7 @@ pub fn Outbox.entries(self) -> List<Entry> {
 pub fn Outbox.fill(edit self, edit slot: [u8], now: Time) -> Size fails SlotTooSmall {
   claim fails == (slot.size < min_slot_size)
   claim if succeeds { result <= slot.size }
+  claim if succeeds and old @unsent > 0 { @unsent < old @unsent and result > 0 }
   claim never allocates
 
   // A smaller slot would work until one wild level didn't fit, and held up all that came after it.
@@ -154,6 +176,11 @@ fn Outbox.need(self, position: Size, now: Time) -> Need {
 
 // Each of the `send` methods stops, and returns false, at the first reading that doesn't fit.
 fn Outbox.send_unsent(edit self, now: Time, edit writer: Writer, edit slot: [u8]) -> Bool {
+  claim result == (@unsent == 0)
+  claim if old @unsent > 0 and old writer.size == 0 and slot.size >= min_slot_size {
+    @unsent < old @unsent and writer.size > 0
+  }
+
   while @unsent > 0 {
     if not @send(@ring.size - @unsent, now, edit writer, edit slot) { return false }
   }
@@ -169,7 +196,13 @@ fn Outbox.send_repeats(
   edit writer: Writer,
   edit slot: [u8],
 ) -> Bool {
+  proved require @unsent == 0
+
+  claim @unsent == 0 and writer.size >= old writer.size
+
   for position in @first_unfinished..@ring.size {
+    invariant @unsent == 0
+
     if @need(position, now) != need { continue }
     if not @send(position, now, edit writer, edit slot) { return false }
   }
@@ -180,7 +213,13 @@ fn Outbox.send_repeats(
 // Spare room goes to a sweep around the ring, which carries on from slot to slot. That makes long,
 // cheap runs, and spaces the copies widely, which helps in an outage that's longer than planned.
 fn Outbox.send_spare_copies(edit self, now: Time, edit writer: Writer, edit slot: [u8]) -> Bool {
+  proved require @unsent == 0
+
+  claim @unsent == 0 and writer.size >= old writer.size
+
   for _ in 0..@ring.size {
+    invariant @unsent == 0
+
     is_just_sent = @ring.at(@sweep_position).last_sent == now
     if not is_just_sent and not @send(@sweep_position, now, edit writer, edit slot) { return false }
     @sweep_position = if @sweep_position + 1 < @ring.size { @sweep_position + 1 } else { 0 }
@@ -189,6 +228,7 @@ fn Outbox.send_spare_copies(edit self, now: Time, edit writer: Writer, edit slot
   true
 }
 
+// This is the only way into a message.
 inline fn Outbox.send(
   edit self,
   position: Size,
@@ -196,6 +236,14 @@ inline fn Outbox.send(
   edit writer: Writer,
   edit slot: [u8],
 ) -> Bool {
+  // Nothing is repeated while any reading is unsent.
+  proved require position < @ring.size
+  proved require @ring.at(position).sends == 0
+    or every other in 0..@ring.size { @ring.at(other).sends > 0 }
+
+  // Unsent readings go in the order that they were recorded.
+  proved require @unsent == 0 or position == @ring.size - @unsent
+
   edit entry = @ring.at(position)
   if not writer.add(entry.reading, edit slot) { return false }
   is_first = entry.sends == 0

@@ -30,6 +30,12 @@ pub fn Ring.at(self, position: Size) -> edit Entry {
 
 // Returns the entry that was overwritten, if the ring was full.
 pub fn Ring.push(edit self, entry: Entry) -> Entry? {
+  spec shift = Int(result is not none)
+
+  claim @size == old @size + 1 - shift and @at(@size - 1) == entry
+  claim if result is some(oldest) { oldest == (old self).at(0) }
+  claim every position in 0..@size - 1 { @at(position) == (old self).at(position + shift) }
+
   if @size < @entries.size {
     @entries[@index(@size)] = entry
     @size += 1
