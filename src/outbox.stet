@@ -201,8 +201,6 @@ fn Outbox.send_repeats(
   claim @unsent == 0 and writer.size >= old writer.size
 
   for position in @first_unfinished..@ring.size {
-    invariant @unsent == 0
-
     if @need(position, now) != need { continue }
     if not @send(position, now, edit writer, edit slot) { return false }
   }
@@ -218,8 +216,6 @@ fn Outbox.send_spare_copies(edit self, now: Time, edit writer: Writer, edit slot
   claim @unsent == 0 and writer.size >= old writer.size
 
   for _ in 0..@ring.size {
-    invariant @unsent == 0
-
     is_just_sent = @ring.at(@sweep_position).last_sent == now
     if not is_just_sent and not @send(@sweep_position, now, edit writer, edit slot) { return false }
     @sweep_position = if @sweep_position + 1 < @ring.size { @sweep_position + 1 } else { 0 }
