@@ -94,3 +94,9 @@ test "nonsense with a good checksum is refused" {
   expect decode_body(u32.max_value(), [1, 1, 1]) fails :malformed  // It runs past the last time.
   expect decode_body(60, [60, 0x81, 0x80, 0x80, 0x80, 0x10]) fails :malformed  // The level is 2^31.
 }
+
+test "a change or a jump of 64 bits is refused" {
+  largest = concat([[u8(0xff); 9], [u8(1)]])
+  expect decode_body(60, concat([[u8(60), 3], largest])) fails :malformed
+  expect decode_body(60, concat([[u8(60), 3, 0], largest, [u8(1)]])) fails :malformed
+}

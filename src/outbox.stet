@@ -26,6 +26,7 @@ pub type Outbox {
   // Where the next spare copies start.
   sweep_position: Size = 0,
 } where unsent <= ring.size
+  claim @sweep_position == 0 or @sweep_position < @ring.size
   claim every position in 0..@ring.size {
     (@ring.at(position).sends == 0) == (position >= @ring.size - @unsent)
   }
