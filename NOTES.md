@@ -16,3 +16,12 @@
    loses no reading.
 6. A sudden change gets more planned repeats than calm water, and gets them first.
 7. The outbox never grows, and never loses an unsent reading without saying so.
+
+## Other rules
+- A message ends at the first reading that doesn't fit, even if a later choice would be smaller.
+- A reading counts as sent once `fill` has written it, whether or not the radio then works.
+- A change is measured from the reading that was recorded before, and averaged over skipped
+  intervals. `sudden_margin` counts recorded readings, and not intervals.
+- If the clock is set back to before a reading's last transmission, that reading is due at once. If
+  it's set back to before the first, the reading's plan starts again.
+- A span that's backward, or has no multiple of the interval in it, has no samples and no gaps.
