@@ -5,6 +5,8 @@
   would overwrite them first. A warning service might prefer the newest.
 - Does the link say which gauge a message came from? We assume so, and spend no bytes on a station
   id. The caller keeps one receiver for each gauge.
+- How far apart are the slots? The spec says "every few minutes", so `slot_period` is five minutes
+  unless it's set. The outbox believes it, and doesn't check it against the calls of `fill`.
 
 ## Rules that must always hold
 1. A message never exceeds its slot.
@@ -12,8 +14,10 @@
 3. Nothing is repeated while a reading is still waiting for its first transmission.
 4. The series holds only exact readings at their correct times. Everything else is marked missing,
    and shows as a gap.
-5. If the slots have room for the planned repeats, an outage no longer than the one planned for
-   loses no reading.
+5. An outage no longer than the one planned for loses no reading, if readings are recorded an
+   interval apart, a slot comes each `slot_period`, and each has room for the new readings and the
+   repeats that are due. That takes a ring of exactly this span or more, so a smaller one is refused:
+   `capacity × interval ≥ (⌈outage ÷ slot_period⌉ + 1) × slot_period`.
 6. A sudden change gets more planned repeats than calm water, and gets them first.
 7. The outbox never grows, and never loses an unsent reading without saying so.
 

@@ -31,12 +31,12 @@ pub type Outbox {
     (@ring.at(position).sends == 0) == (position >= @ring.size - @unsent)
   }
 
-// Each reading would be overwritten before its last repeat was due.
+// Some readings would be overwritten before the slot for their last repeat.
 pub data RingTooShort { min_capacity: Size }
 
 pub RingTooShort is Shown {
   fn text(self) -> Text {
-    "the ring needs at least {@min_capacity} readings to outlast the outage"
+    "the ring needs at least {@min_capacity} readings for this outage and slot_period"
   }
 }
 
@@ -62,7 +62,7 @@ pub SlotTooSmall is Shown {
 
 // Allocates the whole ring, so that `record` and `fill` never have to.
 pub fn Outbox.new(settings: Settings) -> Outbox fails RingTooShort {
-  min_capacity = Int(settings.outage / settings.interval) + 1
+  min_capacity = schedule.min_capacity(settings)
   if settings.capacity < min_capacity { fail RingTooShort { min_capacity } }
   Outbox { settings, ring: Ring(settings.capacity) }
 }

@@ -66,8 +66,8 @@ test "a reading from far in the future doesn't shut out the ones after it" {
 }
 
 test "a ring that can't outlast the outage is refused" {
-  expect Outbox(Settings { ..usual, capacity: 120 }) fails RingTooShort { min_capacity: 121 }
-  expect Outbox(Settings { ..usual, capacity: 121 }) succeeds
+  expect Outbox(Settings { ..usual, capacity: 124 }) fails RingTooShort { min_capacity: 125 }
+  expect Outbox(Settings { ..usual, capacity: 125 }) succeeds
 }
 
 test "a repeat that's due waits for the unsent readings, and stays due" {

@@ -16,6 +16,12 @@ pub type Need =
   | waiting   // It will need a repeat later.
   | finished  // It needs no more, unless the clock is set back.
 
+// Returns the smallest ring that keeps every reading for one slot more than an outage can take.
+pub fn min_capacity(settings: Settings) -> Size {
+  slots_lost = Int(settings.outage).ceil_div(settings.slot_period)
+  ((slots_lost + 1) * settings.slot_period).ceil_div(settings.interval)
+}
+
 // Whether the level changed suddenly between two readings. The change is averaged over any readings
 // that were skipped, or the tide itself would look sudden after a pause.
 pub fn is_sudden(before: Reading, after: Reading, settings: Settings) -> Bool {

@@ -1,0 +1,132 @@
+// Tries rule 5 of NOTES.md at its edge: the smallest ring that's accepted outlasts the outage, and
+// one that's a reading smaller doesn't.
+import random
+import tidegauge { Outbox, Reading, Receiver, RingTooShort, Settings, Span, Time }
+
+// A gauge in calm water. `phase` is the time of its first slot, and `is_slot_first` says which goes
+// first when a slot and a reading fall in the same second.
+data Gauge { settings: Settings, phase: Int = 0, is_slot_first: Bool = false, slot_size: Size }
+data Transmission { time: Int, bytes: List<u8> }
+
+fn smallest_ring(settings: Settings) -> Size {
+  _ = Outbox(Settings { ..settings, capacity: 1 }) catch RingTooShort(e) { return e.min_capacity }
+  1
+}
+
+fn Gauge.transmissions(self, until: Int) -> List<Transmission> {
+  // Understating the period gets a ring past the check, so that we can see what it would lose.
+  var outbox = Outbox(Settings { ..@settings, slot_period: 1 })
+  var slot = List.filled(@slot_size, u8(0)), sent = List<Transmission>(), next_reading = 0
+  for now in @phase..until by Int(@settings.slot_period) {
+    while next_reading < now or (next_reading == now and not @is_slot_first) {
+      _ = outbox.record(Reading { time: Time(next_reading), level: 0 })
+      next_reading += @settings.interval
+    }
+
+    size = outbox.fill(edit slot, Time(now))
+    if size > 0 { sent.push(Transmission { time: now, bytes: slot[..size] }) }
+  }
+
+  sent
+}
+
+fn gaps_after_outage(
+  sent: [Transmission],
+  settings: Settings,
+  start: Int,
+  span: Span,
+) -> List<Span> {
+  var receiver = Receiver(settings.interval)
+  for each in sent {
+    if not (start <= each.time < start + settings.outage) { receiver.receive(each.bytes) }
+  }
+
+  receiver.gaps(span)
+}
+
+// Whether an outage of the planned length can lose a reading. It tries one at each slot, until the
+// slots and the readings have lined up in every way.
+fn Gauge.can_lose_a_reading(self) -> Bool {
+  interval = Int(@settings.interval)
+  period = Int(@settings.slot_period)
+  ring_span = @settings.capacity * interval
+  last = ring_span + interval / interval.gcd(period) * period
+  sent = @transmissions(until: last + ring_span + period)
+  sent.any(each => {
+    each.time <= last + period
+      and not gaps_after_outage(sent, @settings, each.time, Span { first: 0, last: Time(last) })
+        .is_empty()
+  })
+}
+
+fn expect_exact_edge(settings: Settings, phase: Int, is_slot_first: Bool) {
+  capacity = smallest_ring(settings)
+  expect Outbox(Settings { ..settings, capacity }) succeeds
+
+  // This holds the header, a run of new readings and a run of repeats, so spare copies can't hide a
+  // repeat that's late.
+  per_slot = Int(settings.slot_period).ceil_div(settings.interval)
+  slot_size = max(tidegauge.min_slot_size, 13 + 2 * per_slot)
+  gauge = Gauge { settings: Settings { ..settings, capacity }, phase, is_slot_first, slot_size }
+  expect not gauge.can_lose_a_reading()
+
+  // A smaller ring loses a reading even if every slot has room for all of it. One that doesn't span
+  // the outage can't be built at all.
+  if (capacity - 1) * settings.interval <= settings.outage { return }
+  smaller = Settings { ..settings, capacity: capacity - 1 }
+  expect Outbox(smaller) fails RingTooShort { min_capacity: capacity }
+  expect Gauge { ..gauge, settings: smaller, slot_size: 20 + capacity }.can_lose_a_reading()
+}
+
+const usual = Settings { interval: 60, capacity: 1, sudden_change: 50 }
+
+// Returns the first and last minute of each gap, if the messages of minutes 200 to 315 are lost.
+fn minutes_lost(capacity: tidegauge.Capacity) -> List<(Int, Int)> {
+  gauge = Gauge { settings: Settings { ..usual, capacity }, slot_size: 340 }
+  sent = gauge.transmissions(until: 600 * 60)
+  gaps_after_outage(sent, usual, 200 * 60, Span { first: 0, last: 400 * 60 })
+    .map(gap => (Int(gap.first) / 60, Int(gap.last) / 60))
+}
+
+test "by default, a reading each minute needs a ring of 125" {
+  expect minutes_lost(121) == [(196, 199)]
+  expect minutes_lost(124) == [(196, 196)]
+  expect minutes_lost(125).is_empty()
+  expect Outbox(Settings { ..usual, capacity: each(121, 124) }) fails RingTooShort {
+    min_capacity: 125,
+  }
+
+  expect_exact_edge(usual, phase: each(0, 1, 59), is_slot_first: each(false, true))
+}
+
+test "the smallest ring is exact for every short interval, period and outage" {
+  for interval in 1..=4 {
+    for period in 1..=6 {
+      for outage in 1..=13 {
+        settings = Settings {
+          ..usual,
+          interval: u32(interval),
+          slot_period: u32(period),
+          outage: u32(outage),
+        }
+
+        for phase in 0..period {
+          expect_exact_edge(settings, phase, is_slot_first: false)
+          expect_exact_edge(settings, phase, is_slot_first: true)
+        }
+      }
+    }
+  }
+}
+
+test "the smallest ring is exact for real intervals, periods and outages" (seed: u64) {
+  var rng = random.new(seed)
+  settings = Settings {
+    ..usual,
+    interval: u32([15, 60, 120, 360, 900][rng.below(5)]),
+    slot_period: u32(60 * rng.between(3, 60)),
+    outage: u32(rng.between(1, 4 * 60 * 60)),
+  }
+
+  expect_exact_edge(settings, rng.below(settings.slot_period), rng.chance(0.5))
+}
