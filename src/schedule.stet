@@ -25,12 +25,48 @@ pub fn min_capacity(settings: Settings) -> Size {
 // Whether the level changed suddenly between two readings. The change is averaged over any readings
 // that were skipped, or the tide itself would look sudden after a pause.
 pub fn is_sudden(before: Reading, after: Reading, settings: Settings) -> Bool {
+  claim result
+    == ((Int(after.level) - before.level).abs() * settings.interval
+      >= (Int(after.time) - before.time).abs() * settings.sudden_change)
+
   change = u64((Int(after.level) - before.level).abs())
   elapsed = u64((Int(after.time) - before.time).abs())
   change * settings.interval >= elapsed * settings.sudden_change
 }
 
+pub spec fn planned_repeats(entry: Entry, settings: Settings) -> Int {
+  settings.repeats + if entry.is_sudden { settings.extra_repeats } else { 0 }
+}
+
+// Whether a reading has had all of its planned repeats, with the last an outage after it was first
+// sent.
+pub spec fn is_finished(entry: Entry, settings: Settings) -> Bool {
+  entry.last_sent - entry.first_sent >= settings.outage
+    and entry.sends > planned_repeats(entry, settings)
+}
+
 pub fn need(entry: Entry, now: Time, settings: Settings) -> Need {
+  spec is_due = result is :urgent | :due
+
+  // A repeat is due from its planned time until the reading is next sent.
+  claim if entry.first_sent <= entry.last_sent <= now {
+    is_due == any halvings in 0..planned_repeats(entry, settings) {
+      entry.last_sent < entry.first_sent + (settings.outage >> halvings) <= now
+    }
+  }
+
+  claim if now < entry.last_sent { is_due }
+  claim if is_due { (result == :urgent) == entry.is_sudden }
+  claim (result == :finished) == (entry.last_sent <= now and is_finished(entry, settings))
+
+  // No reading waits for ever, or for longer than an outage, whatever the clock does.
+  claim if result == :waiting and entry.first_sent <= entry.last_sent {
+    entry.last_sent <= now < entry.last_sent + settings.outage
+  }
+
+  // The repeat that outlasts an outage is never put off.
+  claim if entry.last_sent < entry.first_sent + settings.outage <= now { is_due }
+
   // A reading is never asked for twice in one slot.
   claim if now == entry.last_sent { result is :waiting | :finished }
 
@@ -64,6 +100,10 @@ fn next_delay(served: Int, outage: Int, repeats: Int) -> Int {
   require served < outage
 
   claim result > served
+  claim if served >= 0 and 1 <= repeats <= 32 {
+    (any halvings in 0..repeats { result == outage >> halvings })
+      and every halvings in 0..repeats { not (served < outage >> halvings < result) }
+  }
 
   var delay = outage
   for _ in 1..repeats {
