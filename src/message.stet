@@ -13,6 +13,8 @@
 
 must not panic
 
+part proofs/format
+
 import crc
 import leb128
 import ./reading { Level, Reading, Seconds, Time }
@@ -46,30 +48,102 @@ pub Damaged is Shown {
 // The readings are in the order that they were written, which needn't be the order of their times.
 pub data Message { interval: Seconds, readings: List<Reading> }
 
+// ## The format, for the proofs
+
+// Whether these bytes are the message with these readings, followed by any number of zeros.
+pub spec fn is_message(bytes: [u8], interval: Seconds, readings: [Reading]) -> Bool {
+  size = offset_after(interval, readings)
+  readings.size > 0
+    and is_draft(bytes, interval, readings)
+    and bytes.load_le32(0) == crc.crc32c_of(checksum_seed, bytes[time_offset..size])
+    and every at in size..bytes.size { bytes[at] == 0 }
+}
+
+// Whether these bytes start with that message, apart from its checksum.
+pub spec fn is_draft(bytes: [u8], interval: Seconds, readings: [Reading]) -> Bool {
+  readings.size == 0
+    or (appears_at(bytes, body(interval, readings), interval_offset)
+      and bytes.load_le32(time_offset) == readings[0].time
+      and every reading in readings { reading.time % interval == 0 })
+}
+
+// All that follows the first reading's time.
+spec fn body(interval: Seconds, readings: [Reading]) -> [u8] {
+  claim if readings.size > 0 { result.size >= 2 and result[result.size - 1] != 0 }
+  claim result.size >= readings.size
+
+  last = readings.last() else return []
+  if readings.size == 1 {
+    return leb128.encoding(interval) + level_bytes(0, last.level)
+  }
+
+  before = readings[readings.size - 2]
+  body(interval, readings[..readings.size - 1]) + step_bytes(interval, before, last)
+}
+
+spec fn offset_after(interval: Seconds, readings: [Reading]) -> Int {
+  interval_offset + body(interval, readings).size
+}
+
+spec fn step_bytes(interval: Seconds, before: Reading, next: Reading) -> [u8] {
+  jump_bytes(interval, before.time, next.time) + level_bytes(before.level, next.level)
+}
+
+spec fn jump_bytes(interval: Seconds, before: Time, time: Time) -> [u8] {
+  elapsed = Int(time) - before
+  if elapsed == interval { [] } else { [0] + leb128.encoding(zigzag(elapsed / interval)) }
+}
+
+spec fn level_bytes(before: Level, level: Level) -> [u8] {
+  // A 0 would be taken for a jump or for padding.
+  claim result.size > 0 and result[0] != 0 and result[result.size - 1] != 0 by {
+    has_no_zero(zigzag(Int(level) - before) + 1)
+  }
+
+  leb128.encoding(zigzag(Int(level) - before) + 1)
+}
+
+spec fn zigzag(n: Int) -> Int {
+  if n >= 0 { 2 * n } else { -2 * n - 1 }
+}
+
+// ## Writing
+
 // Writes one message, a reading at a time. Every call has to be given the same slot.
 pub type Writer {
-  interval: Seconds,
+  pub readonly interval: Seconds,
   previous: Reading = Reading { time: 0, level: 0 },
   pub readonly size: Size = 0,
+  pub readonly written: ProofOnly<List<Reading>> = proof_only([]),
 } where size == 0 or size > interval_offset
+  claim @size == if @written.size == 0 { 0 } else { offset_after(@interval, @written) }
+  claim @previous == (@written.last() else Reading { time: 0, level: 0 })
 
 pub fn Writer.new(interval: Seconds) -> Writer { Writer { interval } }
 
-// Returns false, and writes nothing, if the reading doesn't fit. Its time has to be a multiple of
-// the interval.
+// Returns false, and writes nothing, if the reading doesn't fit.
 pub inline fn Writer.add(edit self, reading: Reading, edit slot: [u8]) -> Bool {
+  proved require reading.time % @interval == 0
+  proved require is_draft(slot, @interval, @written)
+
+  claim @interval == old @interval
+  claim @written == if result { old @written + [reading] } else { old @written }
+  claim is_draft(slot, @interval, @written)
   claim if result { old @size < @size <= slot.size } else { @size == old @size }
   claim if old @size == 0 and slot.size >= min_slot_size { result }
 
   level_code = leb128.zigzag(Int(reading.level) - @previous.level) + 1
+  prove level_code == zigzag(Int(reading.level) - @previous.level) + 1
   elapsed = Int(reading.time) - @previous.time
   var at: Int = @size
 
   // Nearly every reading carries on a run with a small change.
   if elapsed == @interval and level_code < 0x80 and 0 < at < slot.size {
     slot[at] = u8(level_code)
+    proof next_is_written(old slot, slot, @interval, @written, reading)
     @size = at + 1
     @previous = reading
+    @written = proof_only(@written + [reading])
     return true
   }
 
@@ -80,6 +154,7 @@ pub inline fn Writer.add(edit self, reading: Reading, edit slot: [u8]) -> Bool {
     at = put_varint(edit slot, interval_offset, @interval)
   } else if elapsed != @interval {
     jump_code = leb128.zigzag(elapsed / @interval)
+    prove jump_code == zigzag(elapsed / @interval)
     if at + 1 + varint_size(jump_code) + level_size > slot.size { return false }
     slot[at] = 0
     at = put_varint(edit slot, at + 1, jump_code)
@@ -87,14 +162,27 @@ pub inline fn Writer.add(edit self, reading: Reading, edit slot: [u8]) -> Bool {
     return false
   }
 
+  prove @size == 0 or appears_at(slot, jump_bytes(@interval, @previous.time, reading.time), @size)
   @size = put_varint(edit slot, at, level_code)
+  prove appears_at(slot, level_bytes(@previous.level, reading.level), at)
+  prove is_draft(slot, @interval, @written + [reading]) by {
+    if @written.size > 0 {
+      next_is_written(old slot, slot, @interval, @written, reading)
+    }
+  }
+
   @previous = reading
+  @written = proof_only(@written + [reading])
   true
 }
 
 // Writes the checksum, and returns the message's size, which is 0 if no reading was added.
 pub fn Writer.finish(self, edit slot: [u8]) -> Size {
   require @size <= slot.size
+  proved require is_draft(slot, @interval, @written)
+
+  claim result == @size
+  claim if result > 0 { is_message(slot[..result], @interval, @written) }
 
   if @size > 0 {
     slot.store_le32(0, crc.crc32c(checksum_seed, slot[time_offset..@size]))
@@ -106,6 +194,8 @@ pub fn Writer.finish(self, edit slot: [u8]) -> Size {
 fn varint_size(n: u64) -> Size {
   require n < 1 << 35
 
+  claim result == leb128.encoding(Int(n)).size
+
   if n < 1 << 7 { return 1 }
   if n < 1 << 14 { return 2 }
   if n < 1 << 21 { return 3 }
@@ -116,9 +206,15 @@ fn varint_size(n: u64) -> Size {
 inline fn put_varint(edit slot: [u8], at: Size, n: u64) -> Size {
   require n < 1 << 35, at + varint_size(n) <= slot.size
 
+  claim result == at + varint_size(n) and appears_at(slot, leb128.encoding(Int(n)), at)
+  claim every i in 0..slot.size { at <= i < result or slot[i] == (old slot)[i] }
+
   last = at + varint_size(n) - 1
   var rest = n
   for i in at..last {
+    invariant slot[at..i] + leb128.encoding(Int(rest)) == leb128.encoding(Int(n))
+    invariant every other in 0..slot.size { at <= other < i or slot[other] == (old slot)[other] }
+
     slot[i] = u8.wrap(rest) | 0x80
     rest >>= 7
   }
@@ -127,9 +223,16 @@ inline fn put_varint(edit slot: [u8], at: Size, n: u64) -> Size {
   last + 1
 }
 
+// ## Reading
+
 // Reads one message, with no need for any other, or for the gauge's settings.
 pub fn decode(received: [u8]) -> Message fails Damaged {
   claim terminates
+
+  // Whatever was written reads back exactly, even if the link has padded it.
+  claim every sent: Message {
+    if is_message(received, sent.interval, sent.readings) { succeeds and result == sent }
+  }
 
   // A small message can't fill the caller's memory.
   claim if succeeds { 1 <= result.readings.size <= received.size }
@@ -143,6 +246,27 @@ pub fn decode(received: [u8]) -> Message fails Damaged {
   if last <= interval_offset { fail :too_short }
   bytes = received[..last + 1]
   if bytes.load_le32(0) != crc.crc32c(checksum_seed, bytes[time_offset..]) { fail :bad_checksum }
+  read_message(bytes)
+}
+
+// Reads a message that has no padding, and whose checksum is right.
+fn read_message(bytes: [u8]) -> Message fails Damaged {
+  require bytes.size > interval_offset
+
+  claim every sent: Message {
+    if fills(bytes, sent) { succeeds and result == sent }
+  }
+
+  claim if succeeds { 1 <= result.readings.size <= bytes.size }
+  claim if succeeds {
+    every reading in result.readings { reading.time % result.interval == 0 }
+  }
+
+  prove every sent: Message {
+    if fills(bytes, sent) { has_first(bytes, sent.interval, sent.readings) }
+  } by {
+    first_is_there(bytes, sent.interval, sent.readings)
+  }
 
   var at = interval_offset
   interval = Seconds.of(read_varint(bytes, edit at)) else fail :malformed
@@ -151,34 +275,106 @@ pub fn decode(received: [u8]) -> Message fails Damaged {
 
   var readings = List<Reading>()
   readings.reserve(bytes.size - at)
-  var reading = Reading { time: first_time, level: level_after(0, read_varint(bytes, edit at)) }
+  var reading = Reading { time: first_time, level: read_level(bytes, edit at, 0) }
   readings.push(reading)
   while at < bytes.size {
-    var steps = 1
-    if bytes[at] == 0 {
-      at += 1
-      steps = leb128.from_zigzag(read_varint(bytes, edit at))
+    invariant 1 <= readings.size <= at <= bytes.size
+    invariant readings.last() == reading
+    invariant every sent: Message {
+      if fills(bytes, sent) {
+        interval == sent.interval
+          and readings.size <= sent.readings.size
+          and readings == sent.readings[..readings.size]
+          and at == offset_after(interval, sent.readings[..readings.size])
+      }
     }
 
-    reading.time = time_after(reading.time, steps, interval) else fail :malformed
-    reading.level = level_after(reading.level, read_varint(bytes, edit at))
+    // The bytes that are left start with the next reading that was sent.
+    prove every sent: Message {
+      if fills(bytes, sent) { has_next(bytes, interval, sent.readings, readings.size) }
+    } by {
+      next_is_there(bytes, interval, sent.readings, readings.size)
+    }
+
+    reading = read_next(bytes, edit at, interval, reading)
     readings.push(reading)
+  }
+
+  prove every sent: Message {
+    if fills(bytes, sent) { readings.size == sent.readings.size }
+  } by {
+    if readings.size < sent.readings.size {
+      next_is_there(bytes, interval, sent.readings, readings.size)
+    }
   }
 
   Message { interval, readings }
 }
 
+inline fn read_next(bytes: [u8], edit at: Int, interval: Seconds, before: Reading) -> Reading
+    fails Damaged {
+  require 0 <= at < bytes.size
+  proved require before.time % interval == 0
+
+  claim if succeeds { old at < at <= bytes.size and result.time % interval == 0 }
+  claim every next: Reading {
+    if next.time % interval == 0 and follows_at(bytes, old at, interval, before, next) {
+      succeeds and result == next and at == old at + step_bytes(interval, before, next).size
+    }
+  }
+
+  // A jump is told from a level by its first byte.
+  prove every next: Reading {
+    if follows_at(bytes, at, interval, before, next) {
+      marks_jump(bytes, at, interval, before, next)
+    }
+  }
+
+  var steps = 1
+  if bytes[at] == 0 {
+    at += 1
+    steps = read_jump(bytes, edit at)
+  }
+
+  time = time_after(before.time, steps, interval) else fail :malformed
+  Reading { time, level: read_level(bytes, edit at, before.level) }
+}
+
+inline fn read_jump(bytes: [u8], edit at: Int) -> Int fails Damaged {
+  claim every steps: Int {
+    if appears_at(bytes, leb128.encoding(zigzag(steps)), old at) {
+      succeeds and result == steps and at == old at + leb128.encoding(zigzag(steps)).size
+    }
+  }
+
+  leb128.from_zigzag(read_varint(bytes, edit at))
+}
+
+inline fn read_level(bytes: [u8], edit at: Int, before: Level) -> Level fails Damaged {
+  claim every level: Level {
+    if appears_at(bytes, level_bytes(before, level), old at) {
+      succeeds and result == level and at == old at + level_bytes(before, level).size
+    }
+  }
+
+  code = read_varint(bytes, edit at)
+  if code == 0 { fail :malformed }
+  prove zigzag(leb128.from_zigzag(code - 1)) == code - 1
+  sum = leb128.from_zigzag(code - 1).checked_add(before) else fail :malformed
+  Level.of(sum) else fail :malformed
+}
+
 inline fn read_varint(bytes: [u8], edit at: Int) -> u64 fails Damaged {
+  claim every n: u64 {
+    if appears_at(bytes, leb128.encoding(Int(n)), old at) {
+      succeeds and result == n and at == old at + leb128.encoding(Int(n)).size
+    }
+  }
+
   leb128.read(bytes, edit at) else fail :malformed
 }
 
 fn time_after(time: Time, steps: Int, interval: Seconds) -> Time? {
   elapsed = try steps.checked_mul(interval)
   Time.of(try elapsed.checked_add(time))
-}
-
-fn level_after(level: Level, code: u64) -> Level fails Damaged {
-  if code == 0 { fail :malformed }
-  sum = leb128.from_zigzag(code - 1).checked_add(level) else fail :malformed
-  Level.of(sum) else fail :malformed
 }

@@ -30,6 +30,9 @@ pub type Outbox {
   claim every position in 0..@ring.size {
     (@ring.at(position).sends == 0) == (position >= @ring.size - @unsent)
   }
+  claim every position in 0..@ring.size {
+    @ring.at(position).reading.time % @settings.interval == 0
+  }
 
 // Some readings would be overwritten before the slot for their last repeat.
 pub data RingTooShort { min_capacity: Size }
@@ -175,8 +178,15 @@ fn Outbox.need(self, position: Size, now: Time) -> Need {
   schedule.need(@ring.at(position), now, @settings)
 }
 
+spec fn Outbox.is_writing(self, writer: Writer, slot: [u8]) -> Bool {
+  writer.interval == @settings.interval and message.is_draft(slot, writer.interval, writer.written)
+}
+
 // Each of the `send` methods stops, and returns false, at the first reading that doesn't fit.
 fn Outbox.send_unsent(edit self, now: Time, edit writer: Writer, edit slot: [u8]) -> Bool {
+  proved require @is_writing(writer, slot)
+
+  claim @is_writing(writer, slot)
   claim result == (@unsent == 0)
   claim if old @unsent > 0 and old writer.size == 0 and slot.size >= min_slot_size {
     @unsent < old @unsent and writer.size > 0
@@ -197,8 +207,9 @@ fn Outbox.send_repeats(
   edit writer: Writer,
   edit slot: [u8],
 ) -> Bool {
-  proved require @unsent == 0
+  proved require @unsent == 0 and @is_writing(writer, slot)
 
+  claim @is_writing(writer, slot)
   claim @unsent == 0 and writer.size >= old writer.size
 
   for position in @first_unfinished..@ring.size {
@@ -212,8 +223,9 @@ fn Outbox.send_repeats(
 // Spare room goes to a sweep around the ring, which carries on from slot to slot. That makes long,
 // cheap runs, and spaces the copies widely, which helps in an outage that's longer than planned.
 fn Outbox.send_spare_copies(edit self, now: Time, edit writer: Writer, edit slot: [u8]) -> Bool {
-  proved require @unsent == 0
+  proved require @unsent == 0 and @is_writing(writer, slot)
 
+  claim @is_writing(writer, slot)
   claim @unsent == 0 and writer.size >= old writer.size
 
   for _ in 0..@ring.size {
@@ -240,6 +252,9 @@ inline fn Outbox.send(
 
   // Unsent readings go in the order that they were recorded.
   proved require @unsent == 0 or position == @ring.size - @unsent
+  proved require @is_writing(writer, slot)
+
+  claim @is_writing(writer, slot)
 
   edit entry = @ring.at(position)
   if not writer.add(entry.reading, edit slot) { return false }
