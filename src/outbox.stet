@@ -32,7 +32,16 @@ pub type Outbox {
   }
   claim every position in 0..@ring.size {
     @ring.at(position).reading.time % @settings.interval == 0
+      and @ring.at(position).reading.time <= @latest_time
   }
+  // The ring never grows, and has no time twice.
+  claim @ring.capacity() == @settings.capacity
+  claim every later in 0..@ring.size {
+    every earlier in 0..later {
+      @ring.at(earlier).reading.time != @ring.at(later).reading.time
+    }
+  }
+  claim every method { @settings == old @settings }
 
 // Some readings would be overwritten before the slot for their last repeat.
 pub data RingTooShort { min_capacity: Size }
@@ -65,6 +74,9 @@ pub SlotTooSmall is Shown {
 
 // Allocates the whole ring, so that `record` and `fill` never have to.
 pub fn Outbox.new(settings: Settings) -> Outbox fails RingTooShort {
+  claim fails == (settings.capacity < schedule.min_capacity(settings))
+  claim if succeeds { result.settings == settings and result.ring.size == 0 }
+
   min_capacity = schedule.min_capacity(settings)
   if settings.capacity < min_capacity { fail RingTooShort { min_capacity } }
   Outbox { settings, ring: Ring(settings.capacity) }
@@ -76,9 +88,36 @@ pub fn Outbox.new(settings: Settings) -> Outbox fails RingTooShort {
 // Times needn't rise. If they had to, one reading from a clock that jumped ahead would shut out all
 // the good ones after it.
 pub fn Outbox.record(edit self, reading: Reading) -> Reading? fails BadTime {
+  spec before = old @ring
+  spec shift = Int(before.size == (old @settings).capacity)
+  spec margin = (old @settings).sudden_margin
+  spec is_change = before.size > 0
+    and schedule.is_sudden(before.at(before.size - 1).reading, reading, (old @settings))
+
+  claim fails
+    == (reading.time % @settings.interval != 0
+      or any position in 0..before.size { before.at(position).reading.time == reading.time })
   claim if succeeds { @ring.at(@ring.size - 1).reading == reading and @unsent > 0 }
   claim if fails { identical(self, old self) }
   claim never allocates
+
+  // Only a full ring loses a reading, and the others keep their values and their history.
+  claim if succeeds { @ring.size == before.size + 1 - shift }
+  claim if succeeds {
+    every position in 0..@ring.size - 1 {
+      is_marked(
+        before.at(position + shift),
+        @ring.at(position),
+        is_change and position >= @ring.size - 1 - margin,
+      )
+    }
+  }
+
+  // A sudden change also takes in this reading, and the next ones up to the margin.
+  claim if succeeds {
+    @ring.at(@ring.size - 1).is_sudden == (is_change or old @margin_left > 0)
+      and @margin_left == if is_change { margin - 1 } else { max(old @margin_left - 1, 0) }
+  }
 
   // No unsent reading is lost silently.
   claim if succeeds {
@@ -113,11 +152,21 @@ pub fn Outbox.record(edit self, reading: Reading) -> Reading? fails BadTime {
   none
 }
 
+// Whether an entry is as it was, except that it's now sudden if it's in the margin of a change.
+spec fn is_marked(was: Entry, entry: Entry, is_in_margin: Bool) -> Bool {
+  entry == Entry { ..was, is_sudden: was.is_sudden or is_in_margin }
+}
+
 // Marks the margins of a change between the newest reading and the next one.
 fn Outbox.mark_sudden_change(edit self) {
   claim @unsent == old @unsent and @ring.size == old @ring.size
+  claim @margin_left == @settings.sudden_margin and @latest_time == old @latest_time
   claim every position in 0..@ring.size {
-    @ring.at(position).reading == (old self).ring.at(position).reading
+    is_marked(
+      (old self).ring.at(position),
+      @ring.at(position),
+      position >= @ring.size - @settings.sudden_margin,
+    )
   }
 
   start = max(@ring.size - @settings.sudden_margin, 0)
@@ -128,6 +177,11 @@ fn Outbox.mark_sudden_change(edit self) {
 
 // Returns the latest of this time and those in the ring, and fails if the ring already has it.
 fn Outbox.latest_time_with(self, time: Time) -> Time fails BadTime {
+  claim fails == any position in 0..@ring.size { @ring.at(position).reading.time == time }
+  claim if succeeds {
+    time <= result and every position in 0..@ring.size { @ring.at(position).reading.time <= result }
+  }
+
   if time > @latest_time { return time }
 
   var latest = time
@@ -142,6 +196,9 @@ fn Outbox.latest_time_with(self, time: Time) -> Time fails BadTime {
 
 // Returns a copy of what the ring holds, in the order that it was recorded.
 pub fn Outbox.entries(self) -> List<Entry> {
+  claim result.size == @ring.size
+  claim every position, entry in result { entry == @ring.at(position) }
+
   List.filled_by(@ring.size, position => @ring.at(position))
 }
 

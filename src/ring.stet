@@ -19,8 +19,12 @@ pub type Ring { entries: List<Entry>, oldest: Size = 0, pub readonly size: Size 
   where oldest < entries.size and size <= entries.size
 
 pub fn Ring.new(capacity: Capacity) -> Ring {
+  claim result.size == 0 and result.capacity() == capacity
+
   Ring { entries: List.filled(capacity, Entry { reading: Reading { time: 0, level: 0 } }) }
 }
+
+pub spec fn Ring.capacity(self) -> Int { @entries.size }
 
 pub fn Ring.at(self, position: Size) -> edit Entry {
   require position < @size
@@ -32,6 +36,7 @@ pub fn Ring.at(self, position: Size) -> edit Entry {
 pub fn Ring.push(edit self, entry: Entry) -> Entry? {
   spec shift = Int(result is not none)
 
+  claim @capacity() == (old self).capacity() and (shift == 1) == (old @size == @capacity())
   claim @size == old @size + 1 - shift and @at(@size - 1) == entry
   claim if result is some(oldest) { oldest == (old self).at(0) }
   claim every position in 0..@size - 1 { @at(position) == (old self).at(position + shift) }
