@@ -249,6 +249,13 @@ pub fn decode(received: [u8]) -> Message fails Damaged {
   read_message(bytes)
 }
 
+// That claim, for a list that only a proof has.
+pub proof fn reads_back(bytes: [u8], interval: Seconds, readings: [Reading]) {
+  require is_message(bytes, interval, readings), bytes.size <= 1 << 48
+
+  claim decode(bytes) == Message { interval, readings }
+}
+
 // Reads a message that has no padding, and whose checksum is right.
 fn read_message(bytes: [u8]) -> Message fails Damaged {
   require bytes.size > interval_offset

@@ -41,6 +41,15 @@ pub type Outbox {
       @ring.at(earlier).reading.time != @ring.at(later).reading.time
     }
   }
+  claim every position in 0..@ring.size {
+    @ring.at(position).first_sent <= @ring.at(position).last_sent
+  }
+  // A slot never skips a reading that needs a repeat.
+  claim @first_unfinished <= @ring.size - @unsent
+  claim every position in 0..@first_unfinished {
+    schedule.is_finished(@ring.at(position), @settings)
+      and @ring.at(position).last_sent <= @last_slot_time
+  }
   claim every method { @settings == old @settings }
 
 // Some readings would be overwritten before the slot for their last repeat.
@@ -206,24 +215,64 @@ pub fn Outbox.entries(self) -> List<Entry> {
 // message's size, which is 0 if there's nothing to send.
 pub fn Outbox.fill(edit self, edit slot: [u8], now: Time) -> Size fails SlotTooSmall {
   claim fails == (slot.size < min_slot_size)
+  claim if fails { identical(self, old self) and slot == old slot }
   claim if succeeds { result <= slot.size }
   claim if succeeds and old @unsent > 0 { @unsent < old @unsent and result > 0 }
   claim never allocates
+
+  // The message reads back by itself, and has just the readings that now count as sent.
+  claim if succeeds and result == 0 { @has_sent([], old @ring, now) }
+  claim if succeeds and result > 0 {
+    message.decode(slot[..result]).interval == @settings.interval
+      and @has_sent(message.decode(slot[..result]).readings, old @ring, now)
+  }
 
   // A smaller slot would work until one wild level didn't fit, and held up all that came after it.
   if slot.size < min_slot_size { fail SlotTooSmall { size: slot.size } }
 
   @skip_finished(now)
-  var writer = Writer(@settings.interval)
-  _ = @send_unsent(now, edit writer, edit slot)
-    and @send_repeats(:urgent, now, edit writer, edit slot)
-    and @send_repeats(:due, now, edit writer, edit slot)
-    and @send_repeats(:owed, now, edit writer, edit slot)
-    and @send_spare_copies(now, edit writer, edit slot)
-  writer.finish(edit slot)
+  var draft = Draft { now, writer: Writer(@settings.interval), before: proof_only(@ring) }
+  _ = @send_unsent(edit draft, edit slot)
+    and @send_repeats(:urgent, edit draft, edit slot)
+    and @send_repeats(:due, edit draft, edit slot)
+    and @send_repeats(:owed, edit draft, edit slot)
+    and @send_spare_copies(edit draft, edit slot)
+  size = draft.writer.finish(edit slot)
+  proof if size > 0 {
+    message.reads_back(slot[..size], @settings.interval, draft.writer.written)
+  }
+
+  size
+}
+
+// Whether the ring is as it was `before`, except that each of these readings has been sent once
+// more. They all have to come from the ring, and be different.
+spec fn Outbox.has_sent(self, sent: [Reading], before: Ring, now: Time) -> Bool {
+  @ring.size == before.size
+    and (every position in 0..before.size {
+      if sent.has(before.at(position).reading) {
+        is_sent_once_more(before.at(position), @ring.at(position), now)
+      } else {
+        @ring.at(position) == before.at(position)
+      }
+    })
+    and (every reading in sent { before.has(reading) })
+    and every later in 0..sent.size {
+      every earlier in 0..later { sent[earlier] != sent[later] }
+    }
+}
+
+spec fn is_sent_once_more(was: Entry, entry: Entry, now: Time) -> Bool {
+  entry.reading == was.reading
+    and entry.is_sudden == was.is_sudden
+    and entry.sends == was.sends + 1
+    and entry.first_sent == (if was.sends == 0 { now } else { min(was.first_sent, now) })
+    and entry.last_sent == now
 }
 
 fn Outbox.skip_finished(edit self, now: Time) {
+  claim identical(@ring, old @ring) and @unsent == old @unsent and @last_slot_time == now
+
   if now < @last_slot_time { @first_unfinished = 0 }
   @last_slot_time = now
   while @first_unfinished < @ring.size - @unsent and @need(@first_unfinished, now) == :finished {
@@ -235,43 +284,55 @@ fn Outbox.need(self, position: Size, now: Time) -> Need {
   schedule.need(@ring.at(position), now, @settings)
 }
 
-spec fn Outbox.is_writing(self, writer: Writer, slot: [u8]) -> Bool {
-  writer.interval == @settings.interval and message.is_draft(slot, writer.interval, writer.written)
+// A message that's being written, and for the proofs, the ring as it was when the slot began.
+type Draft { now: Time, writer: Writer, before: ProofOnly<Ring> }
+
+// What holds from one reading to the next while a slot is filled.
+spec fn Outbox.is_writing(self, draft: Draft, slot: [u8]) -> Bool {
+  draft.now == @last_slot_time
+    and draft.writer.interval == @settings.interval
+    and draft.writer.size <= slot.size
+    and message.is_draft(slot, draft.writer.interval, draft.writer.written)
+    and @has_sent(draft.writer.written, draft.before, draft.now)
 }
 
 // Each of the `send` methods stops, and returns false, at the first reading that doesn't fit.
-fn Outbox.send_unsent(edit self, now: Time, edit writer: Writer, edit slot: [u8]) -> Bool {
-  proved require @is_writing(writer, slot)
+fn Outbox.send_unsent(edit self, edit draft: Draft, edit slot: [u8]) -> Bool {
+  proved require @is_writing(draft, slot)
 
-  claim @is_writing(writer, slot)
+  claim @is_writing(draft, slot) and draft.continues(old draft)
   claim result == (@unsent == 0)
-  claim if old @unsent > 0 and old writer.size == 0 and slot.size >= min_slot_size {
-    @unsent < old @unsent and writer.size > 0
+  claim if old @unsent > 0 and old draft.writer.size == 0 and slot.size >= min_slot_size {
+    @unsent < old @unsent and draft.writer.size > 0
   }
 
   while @unsent > 0 {
-    if not @send(@ring.size - @unsent, now, edit writer, edit slot) { return false }
+    invariant @is_writing(draft, slot) and draft.continues(old draft)
+    invariant @unsent <= old @unsent
+      and (@unsent == old @unsent) == (draft.writer.size == old draft.writer.size)
+
+    if not @send(@ring.size - @unsent, edit draft, edit slot) { return false }
   }
 
   true
 }
 
-// Readings that were sent together come due together, so they go out again as a run.
-fn Outbox.send_repeats(
-  edit self,
-  need: Need,
-  now: Time,
-  edit writer: Writer,
-  edit slot: [u8],
-) -> Bool {
-  proved require @unsent == 0 and @is_writing(writer, slot)
+spec fn Draft.continues(self, earlier: Draft) -> Bool {
+  @now == earlier.now and identical(@before, earlier.before) and @writer.size >= earlier.writer.size
+}
 
-  claim @is_writing(writer, slot)
-  claim @unsent == 0 and writer.size >= old writer.size
+// Readings that were sent together come due together, so they go out again as a run.
+fn Outbox.send_repeats(edit self, need: Need, edit draft: Draft, edit slot: [u8]) -> Bool {
+  proved require need is :urgent | :due | :owed
+  proved require @unsent == 0 and @is_writing(draft, slot)
+
+  claim @unsent == 0 and @is_writing(draft, slot) and draft.continues(old draft)
 
   for position in @first_unfinished..@ring.size {
-    if @need(position, now) != need { continue }
-    if not @send(position, now, edit writer, edit slot) { return false }
+    invariant @unsent == 0 and @is_writing(draft, slot) and draft.continues(old draft)
+
+    if @need(position, draft.now) != need { continue }
+    if not @send(position, edit draft, edit slot) { return false }
   }
 
   true
@@ -279,15 +340,16 @@ fn Outbox.send_repeats(
 
 // Spare room goes to a sweep around the ring, which carries on from slot to slot. That makes long,
 // cheap runs, and spaces the copies widely, which helps in an outage that's longer than planned.
-fn Outbox.send_spare_copies(edit self, now: Time, edit writer: Writer, edit slot: [u8]) -> Bool {
-  proved require @unsent == 0 and @is_writing(writer, slot)
+fn Outbox.send_spare_copies(edit self, edit draft: Draft, edit slot: [u8]) -> Bool {
+  proved require @unsent == 0 and @is_writing(draft, slot)
 
-  claim @is_writing(writer, slot)
-  claim @unsent == 0 and writer.size >= old writer.size
+  claim @unsent == 0 and @is_writing(draft, slot) and draft.continues(old draft)
 
   for _ in 0..@ring.size {
-    is_just_sent = @ring.at(@sweep_position).last_sent == now
-    if not is_just_sent and not @send(@sweep_position, now, edit writer, edit slot) { return false }
+    invariant @unsent == 0 and @is_writing(draft, slot) and draft.continues(old draft)
+
+    is_just_sent = @ring.at(@sweep_position).last_sent == draft.now
+    if not is_just_sent and not @send(@sweep_position, edit draft, edit slot) { return false }
     @sweep_position = if @sweep_position + 1 < @ring.size { @sweep_position + 1 } else { 0 }
   }
 
@@ -295,13 +357,7 @@ fn Outbox.send_spare_copies(edit self, now: Time, edit writer: Writer, edit slot
 }
 
 // This is the only way into a message.
-inline fn Outbox.send(
-  edit self,
-  position: Size,
-  now: Time,
-  edit writer: Writer,
-  edit slot: [u8],
-) -> Bool {
+inline fn Outbox.send(edit self, position: Size, edit draft: Draft, edit slot: [u8]) -> Bool {
   // Nothing is repeated while any reading is unsent.
   proved require position < @ring.size
   proved require @ring.at(position).sends == 0
@@ -309,12 +365,18 @@ inline fn Outbox.send(
 
   // Unsent readings go in the order that they were recorded.
   proved require @unsent == 0 or position == @ring.size - @unsent
-  proved require @is_writing(writer, slot)
 
-  claim @is_writing(writer, slot)
+  // No reading is sent twice in the same second.
+  proved require @ring.at(position).sends == 0 or @ring.at(position).last_sent != draft.now
+  proved require @is_writing(draft, slot)
 
+  claim @is_writing(draft, slot) and draft.continues(old draft)
+  claim draft.writer.written
+    == old draft.writer.written + if result { [(old @ring).at(position).reading] } else { [] }
+
+  now = draft.now
   edit entry = @ring.at(position)
-  if not writer.add(entry.reading, edit slot) { return false }
+  if not draft.writer.add(entry.reading, edit slot) { return false }
   is_first = entry.sends == 0
 
   // If the clock was set back to before the first transmission, the plan starts again.

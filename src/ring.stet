@@ -26,6 +26,10 @@ pub fn Ring.new(capacity: Capacity) -> Ring {
 
 pub spec fn Ring.capacity(self) -> Int { @entries.size }
 
+pub spec fn Ring.has(self, reading: Reading) -> Bool {
+  any position in 0..@size { @at(position).reading == reading }
+}
+
 pub fn Ring.at(self, position: Size) -> edit Entry {
   require position < @size
 
