@@ -109,6 +109,12 @@ spec fn zigzag(n: Int) -> Int {
 
 // ## Writing
 
+// Whether a message of this size leaves too little of the slot to be sure that another reading
+// fits.
+pub spec fn is_full(slot: [u8], size: Int) -> Bool {
+  slot.size < if size == 0 { min_slot_size } else { size + 1 + 2 * max_varint_size }
+}
+
 // Writes one message, a reading at a time. Every call has to be given the same slot.
 pub type Writer {
   pub readonly interval: Seconds,
@@ -130,7 +136,7 @@ pub inline fn Writer.add(edit self, reading: Reading, edit slot: [u8]) -> Bool {
   claim @written == if result { old @written + [reading] } else { old @written }
   claim is_draft(slot, @interval, @written)
   claim if result { old @size < @size <= slot.size } else { @size == old @size }
-  claim if old @size == 0 and slot.size >= min_slot_size { result }
+  claim result or is_full(slot, @size)
 
   level_code = leb128.zigzag(Int(reading.level) - @previous.level) + 1
   prove level_code == zigzag(Int(reading.level) - @previous.level) + 1

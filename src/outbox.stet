@@ -227,6 +227,25 @@ pub fn Outbox.fill(edit self, edit slot: [u8], now: Time) -> Size fails SlotTooS
       and @has_sent(message.decode(slot[..result]).readings, old @ring, now)
   }
 
+  // No reading goes while one with an earlier turn is left out. So unsent readings go before any
+  // repeat, and sudden changes before calm water.
+  claim if succeeds {
+    every sent in 0..@ring.size {
+      every left in 0..@ring.size {
+        if @was_sent(sent, old @ring) and not @was_sent(left, old @ring) {
+          @turn((old @ring).at(sent), now) <= @turn((old @ring).at(left), now)
+        }
+      }
+    }
+  }
+
+  // A reading that's unsent, due or owed is only left out of a slot that's full.
+  claim if succeeds and not message.is_full(slot, result) {
+    every position in 0..@ring.size {
+      @was_sent(position, old @ring) or @turn((old @ring).at(position), now) == spare_turn
+    }
+  }
+
   // A smaller slot would work until one wild level didn't fit, and held up all that came after it.
   if slot.size < min_slot_size { fail SlotTooSmall { size: slot.size } }
 
@@ -260,6 +279,28 @@ spec fn Outbox.has_sent(self, sent: [Reading], before: Ring, now: Time) -> Bool 
     and every later in 0..sent.size {
       every earlier in 0..later { sent[earlier] != sent[later] }
     }
+}
+
+spec fn Outbox.was_sent(self, position: Int, before: Ring) -> Bool {
+  0 <= position < min(@ring.size, before.size)
+    and @ring.at(position).sends > before.at(position).sends
+}
+
+// A slot takes readings in turns, from the lowest.
+const unsent_turn = 0
+const spare_turn = 4
+
+spec fn Outbox.turn(self, entry: Entry, now: Time) -> Int {
+  if entry.sends == 0 { unsent_turn } else { turn_for(schedule.need(entry, now, @settings)) }
+}
+
+spec fn turn_for(need: Need) -> Int {
+  match need {
+    :urgent => 1
+    :due => 2
+    :owed => 3
+    :waiting | :finished => spare_turn
+  }
 }
 
 spec fn is_sent_once_more(was: Entry, entry: Entry, now: Time) -> Bool {
@@ -296,11 +337,26 @@ spec fn Outbox.is_writing(self, draft: Draft, slot: [u8]) -> Bool {
     and @has_sent(draft.writer.written, draft.before, draft.now)
 }
 
+// Whether the draft has every reading of the earlier turns, and none of a later one.
+spec fn Outbox.is_at_turn(self, turn: Int, draft: Draft) -> Bool {
+  every position in 0..draft.before.size {
+    own = @turn(draft.before.at(position), draft.now)
+    if @was_sent(position, draft.before) { own <= turn } else { own >= turn }
+  }
+}
+
+// Whether a turn was either completed, or cut short by a full slot.
+spec fn Outbox.has_ended(self, turn: Int, is_complete: Bool, draft: Draft, slot: [u8]) -> Bool {
+  if is_complete { return @is_at_turn(turn + 1, draft) }
+  @is_at_turn(turn, draft) and message.is_full(slot, draft.writer.size)
+}
+
 // Each of the `send` methods stops, and returns false, at the first reading that doesn't fit.
 fn Outbox.send_unsent(edit self, edit draft: Draft, edit slot: [u8]) -> Bool {
-  proved require @is_writing(draft, slot)
+  proved require @is_writing(draft, slot) and @is_at_turn(unsent_turn, draft)
 
   claim @is_writing(draft, slot) and draft.continues(old draft)
+  claim @has_ended(unsent_turn, result, draft, slot)
   claim result == (@unsent == 0)
   claim if old @unsent > 0 and old draft.writer.size == 0 and slot.size >= min_slot_size {
     @unsent < old @unsent and draft.writer.size > 0
@@ -308,6 +364,7 @@ fn Outbox.send_unsent(edit self, edit draft: Draft, edit slot: [u8]) -> Bool {
 
   while @unsent > 0 {
     invariant @is_writing(draft, slot) and draft.continues(old draft)
+    invariant @is_at_turn(unsent_turn, draft)
     invariant @unsent <= old @unsent
       and (@unsent == old @unsent) == (draft.writer.size == old draft.writer.size)
 
@@ -323,13 +380,16 @@ spec fn Draft.continues(self, earlier: Draft) -> Bool {
 
 // Readings that were sent together come due together, so they go out again as a run.
 fn Outbox.send_repeats(edit self, need: Need, edit draft: Draft, edit slot: [u8]) -> Bool {
-  proved require need is :urgent | :due | :owed
+  proved require turn_for(need) < spare_turn and @is_at_turn(turn_for(need), draft)
   proved require @unsent == 0 and @is_writing(draft, slot)
 
   claim @unsent == 0 and @is_writing(draft, slot) and draft.continues(old draft)
+  claim @has_ended(turn_for(need), result, draft, slot)
 
   for position in @first_unfinished..@ring.size {
     invariant @unsent == 0 and @is_writing(draft, slot) and draft.continues(old draft)
+    invariant @is_at_turn(turn_for(need), draft)
+    invariant every earlier in 0..position { @need(earlier, draft.now) != need }
 
     if @need(position, draft.now) != need { continue }
     if not @send(position, edit draft, edit slot) { return false }
@@ -341,12 +401,14 @@ fn Outbox.send_repeats(edit self, need: Need, edit draft: Draft, edit slot: [u8]
 // Spare room goes to a sweep around the ring, which carries on from slot to slot. That makes long,
 // cheap runs, and spaces the copies widely, which helps in an outage that's longer than planned.
 fn Outbox.send_spare_copies(edit self, edit draft: Draft, edit slot: [u8]) -> Bool {
-  proved require @unsent == 0 and @is_writing(draft, slot)
+  proved require @unsent == 0 and @is_writing(draft, slot) and @is_at_turn(spare_turn, draft)
 
   claim @unsent == 0 and @is_writing(draft, slot) and draft.continues(old draft)
+  claim @is_at_turn(spare_turn, draft)
 
   for _ in 0..@ring.size {
     invariant @unsent == 0 and @is_writing(draft, slot) and draft.continues(old draft)
+    invariant @is_at_turn(spare_turn, draft)
 
     is_just_sent = @ring.at(@sweep_position).last_sent == draft.now
     if not is_just_sent and not @send(@sweep_position, edit draft, edit slot) { return false }
@@ -373,6 +435,7 @@ inline fn Outbox.send(edit self, position: Size, edit draft: Draft, edit slot: [
   claim @is_writing(draft, slot) and draft.continues(old draft)
   claim draft.writer.written
     == old draft.writer.written + if result { [(old @ring).at(position).reading] } else { [] }
+  claim result or message.is_full(slot, draft.writer.size)
 
   now = draft.now
   edit entry = @ring.at(position)
