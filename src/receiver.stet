@@ -17,6 +17,13 @@ type Page = [Cell; page_size]
 const empty_page: Page = [Cell.empty; page_size]
 
 pub type Receiver { pub readonly interval: Seconds, pages: Map<Int, Page> }
+  // Each page has been written to, and only at ticks that stand for a time.
+  claim every number, page in @pages { number >= 0 and page.any(cell => cell != :empty) }
+  claim every number, page in @pages {
+    every offset, cell in page {
+      cell == :empty or (number * page_size + offset) * @interval <= u32.max_value()
+    }
+  }
 
 // A stretch of time, which includes both of its ends.
 pub data Span { first: Time, last: Time }
@@ -34,14 +41,32 @@ pub WrongInterval is Shown {
 }
 
 pub fn Receiver.new(interval: Seconds) -> Receiver {
-  claim every time: Time { result.level_at(time) is none }
+  claim result.interval == interval
+  claim every time: Time { not result.has_heard(time) }
 
   Receiver { interval, pages: Map() }
 }
 
 // Adds a message's readings to the series. A message that's refused changes nothing.
 pub fn Receiver.receive(edit self, received: [u8]) fails Damaged | WrongInterval {
+  claim succeeds
+    == (message.decode(received) succeeds and message.decode(received).interval == @interval)
   claim if fails { identical(self, old self) }
+  claim @interval == old @interval
+
+  // A dispute is never forgotten, and no time is heard of unless a message had it.
+  claim every time: Time {
+    if (old self).is_disputed(time) { @is_disputed(time) }
+  }
+
+  claim if succeeds {
+    every time: Time {
+      if @has_heard(time) {
+        (old self).has_heard(time)
+          or message.decode(received).readings.any(each => each.time == time)
+      }
+    }
+  }
 
   // No level is made up, or moved to another time.
   claim if succeeds {
@@ -90,6 +115,10 @@ spec fn Receiver.allows(self, time: Time, level: Level) -> Bool {
   not @is_disputed(time) and (@level_at(time) is none or @level_at(time) == level)
 }
 
+pub spec fn Receiver.has_heard(self, time: Time) -> Bool {
+  @level_at(time) is not none or @is_disputed(time)
+}
+
 fn Receiver.add(edit self, reading: Reading) {
   claim @interval == old @interval
   claim every tick: u32 {
@@ -131,6 +160,13 @@ pub fn Receiver.is_disputed(self, time: Time) -> Bool {
 
 // Returns the earliest and the latest times that any message has had a reading for.
 pub fn Receiver.span(self) -> Span? {
+  claim every time: Time {
+    if @has_heard(time) { result is some(span) and span.first <= time <= span.last }
+  }
+
+  claim if result is some(span) { @has_heard(span.first) and @has_heard(span.last) }
+  claim never panics
+
   numbers = @pages.keys()
   first_page = try numbers.min()
   last_page = try numbers.max()
@@ -145,6 +181,17 @@ pub fn Receiver.series(self, span: Span) -> List<Sample> {
     span.first <= sample.time <= span.last and sample.level == @level_at(sample.time)
   }
 
+  // It has every multiple of the interval in the span, once and in order, and no other time.
+  claim every i, sample in result {
+    sample.time == (Int(span.first).ceil_div(@interval) + i) * @interval
+  }
+
+  claim every time: Time {
+    if @is_in_series(span, time) { result.any(sample => sample.time == time) }
+  }
+
+  claim never panics
+
   (first, last) = @ticks_in(span)
   var samples = List<Sample>()
   for tick in first..last + 1 {
@@ -152,27 +199,106 @@ pub fn Receiver.series(self, span: Span) -> List<Sample> {
     samples.push(Sample { time, level: @level_at(time) })
   }
 
+  prove every time: Time {
+    if @is_in_series(span, time) { samples.get(time / @interval - first)?.time == time }
+  }
+
   samples
+}
+
+spec fn Receiver.is_in_series(self, span: Span, time: Time) -> Bool {
+  span.first <= time <= span.last and time % @interval == 0
 }
 
 // Returns each run of missing samples in `series(span)`, in order. A long gap costs no more than a
 // short one.
 pub fn Receiver.gaps(self, span: Span) -> List<Span> {
+  // A time in the series is in a gap just if it's missing.
+  claim every time: Time {
+    if @is_in_series(span, time) {
+      (@level_at(time) is none) == result.any(gap => gap.first <= time <= gap.last)
+    }
+  }
+
+  // Each gap runs between two times of the series, and ends more than an interval before the next.
+  claim every gap in result {
+    gap.first <= gap.last and @is_in_series(span, gap.first) and @is_in_series(span, gap.last)
+  }
+
+  claim every i in 1..result.size { result[i - 1].last + @interval < result[i].first }
+  claim never panics
+
   (first, last) = @ticks_in(span)
-  numbers = @pages.keys().filter(number => first / page_size <= number <= last / page_size)
-  var gaps = List<Span>(), gap_start = first
-  for number in numbers.sorted() {
+  @missing_runs(first, last).map(run => @span_of_ticks(run.first, run.last))
+}
+
+// A stretch of ticks, which includes both of its ends.
+data Ticks { first: Int, last: Int }
+
+fn Receiver.missing_runs(self, first: Int, last: Int) -> List<Ticks> {
+  require 0 <= first <= u32.max_value(), 0 <= last <= u32.max_value()
+
+  claim @are_missing_runs(result, first, last)
+
+  numbers = @page_numbers(first, last)
+  var runs = List<Ticks>(), gap_start = first
+  for at, number in numbers {
+    invariant @are_missing_runs(runs, first, gap_start - 1)
+      and first <= gap_start <= max(first, last + 1)
+    invariant runs.size <= gap_start and every run in runs { run.last + 1 < gap_start }
+    invariant gap_start == first or (at > 0 and gap_start <= (numbers[at - 1] + 1) * page_size)
+    invariant every tick in gap_start..last + 1 {
+      not @is_known(tick) or at == 0 or tick / page_size > numbers[at - 1]
+    }
+
+    prove every tick in gap_start..last + 1 { not @is_known(tick) or tick / page_size >= number }
     for offset, cell in @pages[number] {
+      invariant @are_missing_runs(runs, first, gap_start - 1)
+        and first <= gap_start <= max(first, last + 1)
+      invariant gap_start <= max(first, number * page_size + offset)
+      invariant every tick in gap_start..last + 1 {
+        not @is_known(tick) or tick >= number * page_size + offset
+      }
+
       tick = number * page_size + offset
+      prove not (first <= tick <= last) or @is_known(tick) == (cell is :known(_))
       if cell is :known(_) and first <= tick <= last {
-        if gap_start < tick { gaps.push(@span_of_ticks(gap_start, tick - 1)) }
+        if gap_start < tick { runs.push(Ticks { first: gap_start, last: tick - 1 }) }
         gap_start = tick + 1
       }
     }
   }
 
-  if gap_start <= last { gaps.push(@span_of_ticks(gap_start, last)) }
-  gaps
+  prove every tick in gap_start..last + 1 { not @is_known(tick) }
+  if gap_start <= last { runs.push(Ticks { first: gap_start, last }) }
+  runs
+}
+
+// Whether these are the runs of missing ticks from `first` to `last`, in order and each one whole.
+spec fn Receiver.are_missing_runs(self, runs: [Ticks], first: Int, last: Int) -> Bool {
+  (every run in runs { first <= run.first <= run.last <= last })
+    and (every i in 1..runs.size { runs[i - 1].last + 1 < runs[i].first })
+    and every tick in first..last + 1 {
+      @is_known(tick) != runs.any(run => run.first <= tick <= run.last)
+    }
+}
+
+spec fn Receiver.is_known(self, tick: Int) -> Bool {
+  0 <= tick <= u32.max_value() and @cell(u32(tick)) is :known(_)
+}
+
+// Returns the numbers of the pages that there are for these ticks, in order.
+fn Receiver.page_numbers(self, first: Int, last: Int) -> List<Int> {
+  claim every number in result { @pages.has(number) and number <= last / page_size }
+  claim every number, _ in @pages {
+    if first / page_size <= number <= last / page_size { result.has(number) }
+  }
+
+  claim every later in 0..result.size {
+    every earlier in 0..later { result[earlier] < result[later] }
+  }
+
+  @pages.keys().filter(number => first / page_size <= number <= last / page_size).sorted()
 }
 
 // Returns the first and the last tick in a span. If it has none, the first is the greater.
