@@ -8,7 +8,7 @@ import ./settings { Settings }
 
 pub type Outbox {
   pub readonly settings: Settings,
-  ring: Ring,
+  internal readonly ring: Ring,
 
   // How many readings have never been sent. They're the ones that were recorded last.
   pub readonly unsent: Size = 0,
@@ -224,6 +224,11 @@ pub fn Outbox.fill(edit self, edit slot: [u8], now: Time) -> Size fails SlotTooS
   claim if succeeds and result == 0 { @has_sent([], old @ring, now) }
   claim if succeeds and result > 0 {
     message.decode(slot[..result]).interval == @settings.interval
+      and message.is_message(
+        slot[..result],
+        @settings.interval,
+        message.decode(slot[..result]).readings,
+      )
       and @has_sent(message.decode(slot[..result]).readings, old @ring, now)
   }
 

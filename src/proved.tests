@@ -1,0 +1,17 @@
+// The claims on `run` would hold if nothing ever arrived, so this shows that something does.
+test "a run carries readings to the shore" {
+  steps: List<Step> = [
+    :record(Reading { time: 60, level: 7 }),
+    :record(Reading { time: 61, level: 8 }),
+    :fill(70, 17),
+    :fill(70, 18),
+    :record(Reading { time: 120, level: 9 }),
+    :fill(130, 18),
+    :pad(0),
+    :deliver(0),
+  ]
+  settings = Settings { interval: 60, capacity: 125, sudden_change: 50 }
+  receiver = run(settings, steps) else panic("the ring is long enough")
+  expect receiver.level_at(60) == 7 and receiver.level_at(120) is none
+  expect run(Settings { ..settings, capacity: 124 }, steps) is none
+}
