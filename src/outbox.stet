@@ -286,16 +286,17 @@ spec fn Outbox.has_sent(self, sent: [Reading], before: Ring, now: Time) -> Bool 
     }
 }
 
-spec fn Outbox.was_sent(self, position: Int, before: Ring) -> Bool {
+internal spec fn Outbox.was_sent(self, position: Int, before: Ring) -> Bool {
   0 <= position < min(@ring.size, before.size)
     and @ring.at(position).sends > before.at(position).sends
 }
 
 // A slot takes readings in turns, from the lowest.
 const unsent_turn = 0
+internal const owed_turn = 3
 const spare_turn = 4
 
-spec fn Outbox.turn(self, entry: Entry, now: Time) -> Int {
+internal spec fn Outbox.turn(self, entry: Entry, now: Time) -> Int {
   if entry.sends == 0 { unsent_turn } else { turn_for(schedule.need(entry, now, @settings)) }
 }
 
@@ -303,7 +304,7 @@ spec fn turn_for(need: Need) -> Int {
   match need {
     :urgent => 1
     :due => 2
-    :owed => 3
+    :owed => owed_turn
     :waiting | :finished => spare_turn
   }
 }

@@ -2,9 +2,10 @@
 // the real calls, in any way that the rule allows. The package's users can't import this.
 
 import ./message
-import ./outbox { Outbox, RingTooShort }
-import ./reading { Reading, Time }
+import ./outbox { Outbox, RingTooShort, owed_turn }
+import ./reading { Reading, Seconds, Time }
 import ./receiver { Receiver }
+import ./ring { Entry, Ring }
 import ./schedule
 import ./settings { Settings }
 
@@ -59,4 +60,149 @@ pub fn run(settings: Settings, steps: [Step]) -> Receiver? {
   }
 
   receiver
+}
+
+// ## An outage loses nothing
+
+// Follows the first of some readings until the ring is about to lose it. They're recorded an
+// interval apart from `start`, there's a slot at each of `slots`, and the link is down for a whole
+// `outage` from `down_from`. The outbox may begin in any state.
+//
+// A slot goes after a reading in the same second. For the other order, start a second later.
+pub fn outlasts_outage(
+  take outbox: Outbox,
+  readings: [Reading],
+  start: Time,
+  slots: Set<Int>,
+  edit slot: [u8],
+  down_from: Int,
+) -> ProofOnly<Bool> {
+  require readings.size == outbox.settings.capacity and slot.size >= message.min_slot_size
+  require start + ring_span(outbox.settings) <= u32.max_value()
+  proved require has_two_chances(slots, start, outbox.settings)
+
+  // The reading is in a message that gets through, unless some slot was crowded.
+  claim succeeds and result
+
+  settings = outbox.settings
+  followed = readings[0]
+  _ = outbox.record(followed) catch _ { return proof_only(true) }
+
+  var recorded = 1
+  spec var is_crowded = false
+  spec var position = outbox.ring.size - 1
+  for now in Int(start)..start + settings.capacity * settings.interval {
+    invariant outbox.settings == settings and slot.size == old slot.size
+    invariant 1 <= recorded <= readings.size and now <= start + recorded * settings.interval
+    invariant 0 <= position < outbox.ring.size and outbox.ring.size - position <= recorded
+    invariant outbox.ring.at(position).reading == followed
+    invariant is_crowded
+      or is_held_up(outbox.ring.at(position), slots, start, now, down_from, settings)
+
+    if now == start + recorded * settings.interval {
+      prove recorded < readings.size
+      was_full = outbox.ring.size == settings.capacity
+      is_kept = try_record(edit outbox, readings[recorded])
+      spec position -= Int(was_full and is_kept)
+      recorded += 1
+    }
+
+    if not slots.has(now) { continue }
+    spec before = outbox.ring
+    size = outbox.fill(edit slot, Time(now))
+    spec is_crowded = is_crowded or was_crowded(outbox, before, Time(now), slot, size)
+    is_down = down_from <= now and now - settings.outage < down_from
+    if not is_down and size > 0 and message.decode(slot[..size]).readings.has(followed) {
+      return proof_only(true)
+    }
+  }
+
+  proof_only(is_crowded)
+}
+
+inline fn try_record(edit outbox: Outbox, reading: Reading) -> Bool {
+  _ = outbox.record(reading) catch _ { return false }
+  true
+}
+
+// Whether a slot was filled by unsent readings and due repeats alone.
+spec fn was_crowded(outbox: Outbox, before: Ring, now: Time, slot: [u8], size: Int) -> Bool {
+  message.is_full(slot, size) and every position in 0..before.size {
+    if outbox.was_sent(position, before) { outbox.turn(before.at(position), now) < owed_turn }
+  }
+}
+
+// What's true of a reading that hasn't got through by `now`. Either it has had no slot, or the
+// outage took its first one, and no slot has come a whole outage after that.
+spec fn is_held_up(
+  entry: Entry,
+  slots: Set<Int>,
+  start: Int,
+  now: Int,
+  down_from: Int,
+  settings: Settings,
+) -> Bool {
+  if entry.sends == 0 {
+    return every time in start..now { not slots.has(time) }
+  }
+
+  down_from <= entry.first_sent <= entry.last_sent < now
+    and entry.last_sent < entry.first_sent + settings.outage
+    and every time in start..now {
+      if slots.has(time) {
+        entry.first_sent <= time < entry.first_sent + settings.outage
+      }
+    }
+}
+
+fn ring_span(settings: Settings) -> Int { settings.capacity * settings.interval }
+
+// Whether a reading that's recorded at `start` is in the ring for two slots an outage apart.
+spec fn has_two_chances(slots: Set<Int>, start: Int, settings: Settings) -> Bool {
+  any early in slots {
+    any late in slots {
+      start <= early
+        and early + settings.outage <= late < start + settings.capacity * settings.interval
+    }
+  }
+}
+
+// Any ring that's accepted gives two chances, if there's a slot each `slot_period`.
+pub proof fn steady_slots_suffice(
+  slots: Set<Int>,
+  start: Time,
+  settings: Settings,
+  first_slot: Int,
+) {
+  require settings.capacity >= schedule.min_capacity(settings)
+  require start <= first_slot < start + settings.slot_period
+  require every time in first_slot..start + settings.capacity * settings.interval {
+    if (time - first_slot) % settings.slot_period == 0 { slots.has(time) }
+  }
+
+  claim has_two_chances(slots, start, settings)
+
+  wait = Int(settings.outage).ceil_div(settings.slot_period) * settings.slot_period
+  prove wait + settings.slot_period <= settings.capacity * settings.interval
+  prove slots.has(first_slot) and slots.has(first_slot + wait)
+}
+
+// If slots are uneven, it's enough to span the outage and twice the longest wait for one.
+pub proof fn uneven_slots_suffice(
+  slots: Set<Int>,
+  start: Time,
+  settings: Settings,
+  longest_wait: Seconds,
+) {
+  require settings.capacity * settings.interval >= settings.outage + 2 * longest_wait
+  require every from in Int(start)..start + settings.capacity * settings.interval {
+    any time in slots { from <= time < from + longest_wait }
+  }
+
+  claim has_two_chances(slots, start, settings)
+
+  prove any time in slots { start <= time < start + longest_wait }
+  prove any time in slots {
+    start + longest_wait + settings.outage <= time < start + 2 * longest_wait + settings.outage
+  }
 }

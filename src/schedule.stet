@@ -18,6 +18,10 @@ pub type Need =
 
 // Returns the smallest ring that keeps every reading for one slot more than an outage can take.
 pub fn min_capacity(settings: Settings) -> Size {
+  spec needed = (Int(settings.outage).ceil_div(settings.slot_period) + 1) * settings.slot_period
+
+  claim (result - 1) * settings.interval < needed <= result * settings.interval
+
   slots_lost = Int(settings.outage).ceil_div(settings.slot_period)
   ((slots_lost + 1) * settings.slot_period).ceil_div(settings.interval)
 }
