@@ -78,10 +78,10 @@ pub fn outlasts_outage(
   down_from: Int,
 ) -> ProofOnly<Bool> {
   require readings.size == outbox.settings.capacity and slot.size >= message.min_slot_size
-  require start + ring_span(outbox.settings) <= u32.max_value()
+  require start + outbox.settings.capacity * outbox.settings.interval <= u32.max_value()
   proved require has_two_chances(slots, start, outbox.settings)
 
-  // The reading is in a message that gets through, unless some slot was crowded.
+  // If `record` accepts the reading, it's in a message that gets through, or a slot was crowded.
   claim succeeds and result
 
   settings = outbox.settings
@@ -120,16 +120,21 @@ pub fn outlasts_outage(
   proof_only(is_crowded)
 }
 
+// Returns whether the reading was accepted.
 inline fn try_record(edit outbox: Outbox, reading: Reading) -> Bool {
   _ = outbox.record(reading) catch _ { return false }
   true
 }
 
-// Whether a slot was filled by unsent readings and due repeats alone.
+// Whether unsent readings and due repeats filled a slot by themselves, and still didn't all fit.
 spec fn was_crowded(outbox: Outbox, before: Ring, now: Time, slot: [u8], size: Int) -> Bool {
-  message.is_full(slot, size) and every position in 0..before.size {
-    if outbox.was_sent(position, before) { outbox.turn(before.at(position), now) < owed_turn }
-  }
+  message.is_full(slot, size)
+    and (any position in 0..before.size {
+      not outbox.was_sent(position, before) and outbox.turn(before.at(position), now) < owed_turn
+    })
+    and every position in 0..before.size {
+      if outbox.was_sent(position, before) { outbox.turn(before.at(position), now) < owed_turn }
+    }
 }
 
 // What's true of a reading that hasn't got through by `now`. Either it has had no slot, or the
@@ -154,8 +159,6 @@ spec fn is_held_up(
       }
     }
 }
-
-fn ring_span(settings: Settings) -> Int { settings.capacity * settings.interval }
 
 // Whether a reading that's recorded at `start` is in the ring for two slots an outage apart.
 spec fn has_two_chances(slots: Set<Int>, start: Int, settings: Settings) -> Bool {

@@ -4,8 +4,16 @@ import random
 import tidegauge { Outbox, Reading, Receiver, RingTooShort, Settings, Span, Time }
 
 // A gauge in calm water. `phase` is the time of its first slot, and `is_slot_first` says which goes
-// first when a slot and a reading fall in the same second.
-data Gauge { settings: Settings, phase: Int = 0, is_slot_first: Bool = false, slot_size: Size }
+// first when a slot and a reading fall in the same second. The slot at `late_slot` is a second
+// late.
+data Gauge {
+  settings: Settings,
+  phase: Int = 0,
+  is_slot_first: Bool = false,
+  late_slot: Int? = none,
+  slot_size: Size,
+}
+
 data Transmission { time: Int, bytes: List<u8> }
 
 fn smallest_ring(settings: Settings) -> Size {
@@ -17,7 +25,8 @@ fn Gauge.transmissions(self, until: Int) -> List<Transmission> {
   // Understating the period gets a ring past the check, so that we can see what it would lose.
   var outbox = Outbox(Settings { ..@settings, slot_period: 1 })
   var slot = List.filled(@slot_size, u8(0)), sent = List<Transmission>(), next_reading = 0
-  for now in @phase..until by Int(@settings.slot_period) {
+  for planned in @phase..until by Int(@settings.slot_period) {
+    now = planned + Int(@late_slot == planned)
     while next_reading < now or (next_reading == now and not @is_slot_first) {
       _ = outbox.record(Reading { time: Time(next_reading), level: 0 })
       next_reading += @settings.interval
@@ -97,6 +106,19 @@ test "by default, a reading each minute needs a ring of 125" {
   }
 
   expect_exact_edge(usual, phase: each(0, 1, 59), is_slot_first: each(false, true))
+}
+
+test "a slot that's a second late needs the longer ring for uneven slots" {
+  gauge = Gauge {
+    settings: Settings { ..usual, capacity: 125 },
+    late_slot: 100 * 60,
+    slot_size: 340,
+  }
+
+  expect gauge.can_lose_a_reading()
+
+  capacity = (7200 + 2 * 301).ceil_div(60)
+  expect not Gauge { ..gauge, settings: Settings { ..usual, capacity } }.can_lose_a_reading()
 }
 
 test "the smallest ring is exact for every short interval, period and outage" {
