@@ -101,7 +101,7 @@ pub fn Outbox.record(edit self, reading: Reading) -> Reading? fails BadTime {
   spec shift = Int(before.size == (old @settings).capacity)
   spec margin = (old @settings).sudden_margin
   spec is_change = before.size > 0
-    and schedule.is_sudden(before.at(before.size - 1).reading, reading, (old @settings))
+    and schedule.is_sudden(before.at(before.size - 1).reading, reading, old @settings)
 
   claim fails
     == (reading.time % @settings.interval != 0
@@ -109,6 +109,8 @@ pub fn Outbox.record(edit self, reading: Reading) -> Reading? fails BadTime {
   claim if succeeds { @ring.at(@ring.size - 1).reading == reading and @unsent > 0 }
   claim if fails { identical(self, old self) }
   claim never allocates
+  claim never panics
+  claim terminates
 
   // Only a full ring loses a reading, and the others keep their values and their history.
   claim if succeeds { @ring.size == before.size + 1 - shift }
@@ -219,6 +221,8 @@ pub fn Outbox.fill(edit self, edit slot: [u8], now: Time) -> Size fails SlotTooS
   claim if succeeds { result <= slot.size }
   claim if succeeds and old @unsent > 0 { @unsent < old @unsent and result > 0 }
   claim never allocates
+  claim never panics except [sent_too_often]
+  claim terminates
 
   // The message reads back by itself, and has just the readings that now count as sent.
   claim if succeeds and result == 0 { @has_sent([], old @ring, now) }
@@ -451,7 +455,10 @@ inline fn Outbox.send(edit self, position: Size, edit draft: Draft, edit slot: [
   // If the clock was set back to before the first transmission, the plan starts again.
   if is_first or now < entry.first_sent { entry.first_sent = now }
   entry.last_sent = now
-  entry.sends += 1
+  entry.sends = entry.sends.checked_add(1) else sent_too_often()
   if is_first { @unsent -= 1 }
   true
 }
+
+// With a slot every second, this takes 136 years in which the ring never moves on.
+fn sent_too_often() -> never { panic("a reading's count of transmissions overflowed") }

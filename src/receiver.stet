@@ -52,6 +52,7 @@ pub fn Receiver.receive(edit self, received: [u8]) fails Damaged | WrongInterval
   claim succeeds
     == (message.decode(received) succeeds and message.decode(received).interval == @interval)
   claim if fails { identical(self, old self) }
+  claim never panics
   claim @interval == old @interval
 
   // A dispute is never forgotten, and no time is heard of unless a message had it.
