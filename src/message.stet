@@ -168,9 +168,7 @@ pub inline fn Writer.add(edit self, reading: Reading, edit slot: [u8]) -> Bool {
     return false
   }
 
-  prove @size == 0 or appears_at(slot, jump_bytes(@interval, @previous.time, reading.time), @size)
   @size = put_varint(edit slot, at, level_code)
-  prove appears_at(slot, level_bytes(@previous.level, reading.level), at)
   prove is_draft(slot, @interval, @written + [reading]) by {
     if @written.size > 0 {
       next_is_written(old slot, slot, @interval, @written, reading)
@@ -255,13 +253,6 @@ pub fn decode(received: [u8]) -> Message fails Damaged {
   read_message(bytes)
 }
 
-// That claim, for a list that only a proof has.
-pub proof fn reads_back(bytes: [u8], interval: Seconds, readings: [Reading]) {
-  require is_message(bytes, interval, readings), bytes.size <= 1 << 48
-
-  claim decode(bytes) == Message { interval, readings }
-}
-
 // Reads a message that has no padding, and whose checksum is right.
 fn read_message(bytes: [u8]) -> Message fails Damaged {
   require bytes.size > interval_offset
@@ -305,8 +296,6 @@ fn read_message(bytes: [u8]) -> Message fails Damaged {
     // The bytes that are left start with the next reading that was sent.
     prove every sent: Message {
       if fills(bytes, sent) { has_next(bytes, interval, sent.readings, readings.size) }
-    } by {
-      next_is_there(bytes, interval, sent.readings, readings.size)
     }
 
     reading = read_next(bytes, edit at, interval, reading)

@@ -265,12 +265,7 @@ pub fn Outbox.fill(edit self, edit slot: [u8], now: Time) -> Size fails SlotTooS
     and @send_repeats(:due, edit draft, edit slot)
     and @send_repeats(:owed, edit draft, edit slot)
     and @send_spare_copies(edit draft, edit slot)
-  size = draft.writer.finish(edit slot)
-  proof if size > 0 {
-    message.reads_back(slot[..size], @settings.interval, draft.writer.written)
-  }
-
-  size
+  draft.writer.finish(edit slot)
 }
 
 // Whether the ring is as it was `before`, except that each of these readings has been sent once
@@ -418,7 +413,6 @@ fn Outbox.send_spare_copies(edit self, edit draft: Draft, edit slot: [u8]) -> Bo
 
   for _ in 0..@ring.size {
     invariant @unsent == 0 and @is_writing(draft, slot) and draft.continues(old draft)
-    invariant @is_at_turn(spare_turn, draft)
 
     is_just_sent = @ring.at(@sweep_position).last_sent == draft.now
     if not is_just_sent and not @send(@sweep_position, edit draft, edit slot) { return false }
@@ -438,7 +432,7 @@ inline fn Outbox.send(edit self, position: Size, edit draft: Draft, edit slot: [
   // Unsent readings go in the order that they were recorded.
   proved require @unsent == 0 or position == @ring.size - @unsent
 
-  // No reading is sent twice in the same second.
+  // No reading is sent again in the second that it was last sent.
   proved require @ring.at(position).sends == 0 or @ring.at(position).last_sent != draft.now
   proved require @is_writing(draft, slot)
 

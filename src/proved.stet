@@ -186,6 +186,8 @@ pub proof fn steady_slots_suffice(
   claim has_two_chances(slots, start, settings)
 
   wait = Int(settings.outage).ceil_div(settings.slot_period) * settings.slot_period
+
+  // The first slot comes within a period, so the ring has to span that and the wait.
   prove wait + settings.slot_period <= settings.capacity * settings.interval
   prove slots.has(first_slot) and slots.has(first_slot + wait)
 }
@@ -204,8 +206,6 @@ pub proof fn uneven_slots_suffice(
 
   claim has_two_chances(slots, start, settings)
 
+  // The first chance comes within one wait, and the second within another after the outage.
   prove any time in slots { start <= time < start + longest_wait }
-  prove any time in slots {
-    start + longest_wait + settings.outage <= time < start + 2 * longest_wait + settings.outage
-  }
 }

@@ -244,6 +244,7 @@ fn Receiver.missing_runs(self, first: Int, last: Int) -> List<Ticks> {
   numbers = @page_numbers(first, last)
   var runs = List<Ticks>(), gap_start = first
   for at, number in numbers {
+    // The runs are right up to `gap_start`, and nothing is known from there up to this page.
     invariant @are_missing_runs(runs, first, gap_start - 1)
       and first <= gap_start <= max(first, last + 1)
     invariant runs.size <= gap_start and every run in runs { run.last + 1 < gap_start }

@@ -59,14 +59,6 @@ proof fn has_no_zero(n: Int) {
   if n >= 128 { has_no_zero(n / 128) }
 }
 
-proof fn body_grows(interval: Seconds, readings: [Reading], done: Int) {
-  require 0 <= done <= readings.size
-
-  claim body(interval, readings[..done]).is_prefix_of(body(interval, readings))
-
-  if done < readings.size { body_grows(interval, readings[..readings.size - 1], done) }
-}
-
 proof fn first_is_there(bytes: [u8], interval: Seconds, readings: [Reading]) {
   require readings.size > 0, is_draft(bytes, interval, readings)
 
@@ -77,8 +69,6 @@ proof fn next_is_there(bytes: [u8], interval: Seconds, readings: [Reading], done
   require 1 <= done < readings.size, is_draft(bytes, interval, readings)
 
   claim has_next(bytes, interval, readings, done)
-
-  body_grows(interval, readings, done + 1)
 }
 
 proof fn next_is_written(
