@@ -7,6 +7,8 @@
   id. The caller keeps one receiver for each gauge.
 - How far apart are the slots? The spec says "every few minutes", so `slot_period` is five minutes
   unless it's set. The outbox believes it, and doesn't check it against the calls of `fill`.
+- May an owner turn off the extra repeats that the spec asks for? `extra_repeats: 0` is accepted.
+  A sudden change then gets its repeats first, but no more of them, which is short of rule 6.
 
 ## Rules that must always hold
 1. A message never exceeds its slot.
