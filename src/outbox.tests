@@ -129,6 +129,17 @@ test "spare room sweeps around the ring" {
   expect outbox.transmit(40, room_for(10)) == minutes(20, 25) + minutes(0, 3)
 }
 
+test "the sweep gets past a level that's too wild for the spare room" {
+  var outbox = Outbox(Settings { ..usual, sudden_change: u32.max_value() })
+  _ = outbox.record(at_minute(0, i32.max_value()))
+  outbox.record_calm(1, 10)
+  _ = outbox.transmit(10, 99)
+  outbox.record_calm(10, 15)
+  expect outbox.transmit(15, room_for(10)) == minutes(10, 15)
+  outbox.record_calm(15, 20)
+  expect outbox.transmit(20, room_for(10)) == minutes(15, 20) + minutes(1, 4)
+}
+
 test "no reading is sent twice in the same second" {
   var outbox = Outbox(usual)
   outbox.record_calm(0, 5)

@@ -88,3 +88,18 @@ test "whatever is lost, damaged, doubled or reordered, the series is exact or mi
     expect sample.level == if heard.has(sample.time) { true_level(minute) } else { none }
   }
 }
+
+// Each slot holds a new reading and one repeat, unless that repeat is of the wild level.
+test "one wild level doesn't cost the readings of the outage before it" {
+  var outbox = Outbox(Settings { interval: 300, capacity: 288, sudden_change: 250 })
+  var receiver = Receiver(300), slot = [u8(0); tidegauge.min_slot_size]
+  for minute in 0..2 * 24 * 60 by 5 {
+    now = Time(minute * 60)
+    level = if minute == 720 { i32.max_value() } else { 2000 }
+    expect outbox.record(Reading { time: now, level }) is none
+    size = outbox.fill(edit slot, now)
+    if not (600 <= minute < 720) { receiver.receive(slot[..size]) }
+  }
+
+  expect receiver.gaps(first_day) == []
+}
