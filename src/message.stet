@@ -115,6 +115,11 @@ pub spec fn is_full(slot: [u8], size: Int) -> Bool {
   slot.size < if size == 0 { min_slot_size } else { size + 1 + 2 * max_varint_size }
 }
 
+// Whether a slot of this size holds the message with these readings.
+pub spec fn fits(slot_size: Int, interval: Seconds, readings: [Reading]) -> Bool {
+  offset_after(interval, readings) <= slot_size
+}
+
 // Writes one message, a reading at a time. Every call has to be given the same slot.
 pub type Writer {
   pub readonly interval: Seconds,

@@ -255,6 +255,20 @@ pub fn Outbox.fill(edit self, edit slot: [u8], now: Time) -> Size fails SlotTooS
     }
   }
 
+  // No repeat holds up the rest. If one that's due or owed fits after the unsent readings, the slot
+  // has a repeat from its turn or an earlier one.
+  claim if succeeds and @unsent == 0 {
+    every waiting in 0..@ring.size {
+      turn = @turn((old @ring).at(waiting), now)
+      if unsent_turn < turn < spare_turn
+          and @fits_after((old self).unsent_readings(), (old @ring).at(waiting), slot) {
+        any sent in 0..@ring.size {
+          @was_sent(sent, old @ring) and unsent_turn < @turn((old @ring).at(sent), now) <= turn
+        }
+      }
+    }
+  }
+
   // A smaller slot would work until one wild level didn't fit, and held up all that came after it.
   if slot.size < min_slot_size { fail SlotTooSmall { size: slot.size } }
 
@@ -288,6 +302,14 @@ spec fn Outbox.has_sent(self, sent: [Reading], before: Ring, now: Time) -> Bool 
 internal spec fn Outbox.was_sent(self, position: Int, before: Ring) -> Bool {
   0 <= position < min(@ring.size, before.size)
     and @ring.at(position).sends > before.at(position).sends
+}
+
+spec fn Outbox.unsent_readings(self) -> [Reading] {
+  @ring.readings(@ring.size - @unsent, @ring.size)
+}
+
+spec fn Outbox.fits_after(self, readings: [Reading], entry: Entry, slot: [u8]) -> Bool {
+  message.fits(slot.size, @settings.interval, readings + [entry.reading])
 }
 
 // A slot takes readings in turns, from the lowest.

@@ -1,4 +1,6 @@
 // These tests take a reading each minute, and name it by its minute.
+import random
+
 const usual = Settings { interval: 60, capacity: 200, sudden_change: 50, sudden_margin: 1 }
 
 // Returns the size of a slot that holds just so many small readings in one run.
@@ -138,6 +140,27 @@ test "the sweep gets past a level that's too wild for the spare room" {
   expect outbox.transmit(15, room_for(10)) == minutes(10, 15)
   outbox.record_calm(15, 20)
   expect outbox.transmit(20, room_for(10)) == minutes(15, 20) + minutes(1, 4)
+}
+
+test "whatever else the ring holds, a reading that fits gets a spare copy" (seed: u64) {
+  var rng = random.new(seed), tame = List<Int>()
+  var outbox =
+    Outbox(Settings { ..usual, capacity: 999, outage: 900 * 60, sudden_change: u32.max_value() })
+  for minute in 0..30 {
+    stray = if rng.chance(0.2) { 1 << rng.between(10, 26) } else { 0 }
+    level = if rng.chance(0.2) { i32.wrap(rng.next()) >> rng.between(1, 31) } else { 0 }
+    _ = outbox.record(at_minute(minute + stray, level))
+    if stray == 0 and level == 0 { tame.push(minute) }
+  }
+
+  _ = outbox.transmit(30, 999)
+  var sent = Set<Int>()
+  for minute in 30..180 by 5 {
+    outbox.record_calm(minute, minute + 5)
+    sent.extend(outbox.transmit(minute + 5, room_for(rng.between(9, 14))))
+  }
+
+  expect tame.filter(minute => not sent.has(minute)) == []
 }
 
 test "no reading is sent twice in the same second" {

@@ -30,6 +30,11 @@ pub spec fn Ring.has(self, reading: Reading) -> Bool {
   any position in 0..@size { @at(position).reading == reading }
 }
 
+// The readings at the positions in `from..to`.
+pub spec fn Ring.readings(self, from: Int, to: Int) -> [Reading] {
+  if 0 <= from < to <= @size { @readings(from, to - 1) + [@at(to - 1).reading] } else { [] }
+}
+
 pub fn Ring.at(self, position: Size) -> edit Entry {
   require position < @size
 
