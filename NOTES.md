@@ -24,7 +24,9 @@
 7. The outbox never grows, and never loses an unsent reading without saying so.
 
 ## Other rules
-- A message ends at the first reading that doesn't fit, even if a later choice would be smaller.
+- A message ends at the first reading that doesn't fit, even if a later choice would be smaller. But
+  until it has a repeat, one that's due or owed and doesn't fit is passed over, and stays so.
+- If a slot's first spare copy doesn't fit, that reading waits for the sweep's next round.
 - A reading counts as sent once `fill` has written it, whether or not the radio then works.
 - A change is measured from the reading that was recorded before, and averaged over skipped
   intervals. `sudden_margin` counts recorded readings, and not intervals.

@@ -141,6 +141,7 @@ pub inline fn Writer.add(edit self, reading: Reading, edit slot: [u8]) -> Bool {
   claim @written == if result { old @written + [reading] } else { old @written }
   claim is_draft(slot, @interval, @written)
   claim if result { old @size < @size <= slot.size } else { @size == old @size }
+  claim result == fits(slot.size, @interval, old @written + [reading])
   claim result or is_full(slot, @size)
 
   level_code = leb128.zigzag(Int(reading.level) - @previous.level) + 1

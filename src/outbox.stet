@@ -236,13 +236,15 @@ pub fn Outbox.fill(edit self, edit slot: [u8], now: Time) -> Size fails SlotTooS
       and @has_sent(message.decode(slot[..result]).readings, old @ring, now)
   }
 
-  // No reading goes while one with an earlier turn is left out. So unsent readings go before any
-  // repeat, and sudden changes before calm water.
+  // No reading goes while one with an earlier turn is left out, unless that's a repeat that
+  // couldn't have gone anyway. So unsent readings go before any repeat, and sudden changes before
+  // calm water.
   claim if succeeds {
     every sent in 0..@ring.size {
       every left in 0..@ring.size {
         if @was_sent(sent, old @ring) and not @was_sent(left, old @ring) {
           @turn((old @ring).at(sent), now) <= @turn((old @ring).at(left), now)
+            or @is_too_big((old @ring).at(left), (old self).unsent_readings(), slot)
         }
       }
     }
@@ -261,7 +263,7 @@ pub fn Outbox.fill(edit self, edit slot: [u8], now: Time) -> Size fails SlotTooS
     every waiting in 0..@ring.size {
       turn = @turn((old @ring).at(waiting), now)
       if unsent_turn < turn < spare_turn
-          and @fits_after((old self).unsent_readings(), (old @ring).at(waiting), slot) {
+          and not @is_too_big((old @ring).at(waiting), (old self).unsent_readings(), slot) {
         any sent in 0..@ring.size {
           @was_sent(sent, old @ring) and unsent_turn < @turn((old @ring).at(sent), now) <= turn
         }
@@ -273,7 +275,13 @@ pub fn Outbox.fill(edit self, edit slot: [u8], now: Time) -> Size fails SlotTooS
   if slot.size < min_slot_size { fail SlotTooSmall { size: slot.size } }
 
   @skip_finished(now)
-  var draft = Draft { now, writer: Writer(@settings.interval), before: proof_only(@ring) }
+  var draft = Draft {
+    now,
+    writer: Writer(@settings.interval),
+    before: proof_only(@ring),
+    first_unsent: proof_only(@ring.size - @unsent),
+  }
+
   _ = @send_unsent(edit draft, edit slot)
     and @send_repeats(:urgent, edit draft, edit slot)
     and @send_repeats(:due, edit draft, edit slot)
@@ -304,12 +312,13 @@ internal spec fn Outbox.was_sent(self, position: Int, before: Ring) -> Bool {
     and @ring.at(position).sends > before.at(position).sends
 }
 
-spec fn Outbox.unsent_readings(self) -> [Reading] {
+internal spec fn Outbox.unsent_readings(self) -> [Reading] {
   @ring.readings(@ring.size - @unsent, @ring.size)
 }
 
-spec fn Outbox.fits_after(self, readings: [Reading], entry: Entry, slot: [u8]) -> Bool {
-  message.fits(slot.size, @settings.interval, readings + [entry.reading])
+// Whether this is a repeat that doesn't fit in the slot, even straight after the unsent readings.
+internal spec fn Outbox.is_too_big(self, entry: Entry, unsent: [Reading], slot: [u8]) -> Bool {
+  entry.sends > 0 and not message.fits(slot.size, @settings.interval, unsent + [entry.reading])
 }
 
 // A slot takes readings in turns, from the lowest.
@@ -353,7 +362,13 @@ fn Outbox.need(self, position: Size, now: Time) -> Need {
 }
 
 // A message that's being written, and for the proofs, the ring as it was when the slot began.
-type Draft { now: Time, writer: Writer, before: ProofOnly<Ring> }
+type Draft {
+  now: Time,
+  writer: Writer,
+  has_repeat: Bool = false,
+  before: ProofOnly<Ring>,
+  first_unsent: ProofOnly<Int>,
+}
 
 // What holds from one reading to the next while a slot is filled.
 spec fn Outbox.is_writing(self, draft: Draft, slot: [u8]) -> Bool {
@@ -362,25 +377,45 @@ spec fn Outbox.is_writing(self, draft: Draft, slot: [u8]) -> Bool {
     and draft.writer.size <= slot.size
     and message.is_draft(slot, draft.writer.interval, draft.writer.written)
     and @has_sent(draft.writer.written, draft.before, draft.now)
+    and if draft.has_repeat {
+      any position in 0..draft.before.size {
+        @was_sent(position, draft.before) and draft.before.at(position).sends > 0
+      }
+    } else {
+      0 <= draft.first_unsent <= @ring.size - @unsent
+        and draft.writer.written == draft.before.readings(draft.first_unsent, @ring.size - @unsent)
+    }
 }
 
-// Whether the draft has every reading of the earlier turns, and none of a later one.
-spec fn Outbox.is_at_turn(self, turn: Int, draft: Draft) -> Bool {
+// Whether the draft has every reading of the earlier turns that isn't too big, and none of a later
+// turn.
+spec fn Outbox.is_at_turn(self, turn: Int, draft: Draft, slot: [u8]) -> Bool {
   every position in 0..draft.before.size {
     own = @turn(draft.before.at(position), draft.now)
-    if @was_sent(position, draft.before) { own <= turn } else { own >= turn }
+    if @was_sent(position, draft.before) {
+      own <= turn
+    } else {
+      own >= turn or @may_pass_over(position, draft, slot)
+    }
   }
+}
+
+spec fn Outbox.may_pass_over(self, position: Int, draft: Draft, slot: [u8]) -> Bool {
+  unsent = draft.before.readings(draft.first_unsent, draft.before.size)
+  0 <= position < draft.before.size
+    and @is_too_big(draft.before.at(position), unsent, slot)
+    and message.is_full(slot, draft.writer.size)
 }
 
 // Whether a turn was either completed, or cut short by a full slot.
 spec fn Outbox.has_ended(self, turn: Int, is_complete: Bool, draft: Draft, slot: [u8]) -> Bool {
-  if is_complete { return @is_at_turn(turn + 1, draft) }
-  @is_at_turn(turn, draft) and message.is_full(slot, draft.writer.size)
+  if is_complete { return @is_at_turn(turn + 1, draft, slot) }
+  @is_at_turn(turn, draft, slot) and message.is_full(slot, draft.writer.size)
 }
 
-// Each of the `send` methods stops, and returns false, at the first reading that doesn't fit.
+// Each turn's method returns false if the message has to end there.
 fn Outbox.send_unsent(edit self, edit draft: Draft, edit slot: [u8]) -> Bool {
-  proved require @is_writing(draft, slot) and @is_at_turn(unsent_turn, draft)
+  proved require @is_writing(draft, slot) and @is_at_turn(unsent_turn, draft, slot)
 
   claim @is_writing(draft, slot) and draft.continues(old draft)
   claim @has_ended(unsent_turn, result, draft, slot)
@@ -391,7 +426,7 @@ fn Outbox.send_unsent(edit self, edit draft: Draft, edit slot: [u8]) -> Bool {
 
   while @unsent > 0 {
     invariant @is_writing(draft, slot) and draft.continues(old draft)
-    invariant @is_at_turn(unsent_turn, draft)
+    invariant @is_at_turn(unsent_turn, draft, slot)
     invariant @unsent <= old @unsent
       and (@unsent == old @unsent) == (draft.writer.size == old draft.writer.size)
 
@@ -402,24 +437,31 @@ fn Outbox.send_unsent(edit self, edit draft: Draft, edit slot: [u8]) -> Bool {
 }
 
 spec fn Draft.continues(self, earlier: Draft) -> Bool {
-  @now == earlier.now and identical(@before, earlier.before) and @writer.size >= earlier.writer.size
+  @now == earlier.now
+    and identical(@before, earlier.before)
+    and @first_unsent == earlier.first_unsent
+    and @writer.size >= earlier.writer.size
 }
 
 // Readings that were sent together come due together, so they go out again as a run.
 fn Outbox.send_repeats(edit self, need: Need, edit draft: Draft, edit slot: [u8]) -> Bool {
-  proved require turn_for(need) < spare_turn and @is_at_turn(turn_for(need), draft)
+  proved require turn_for(need) < spare_turn and @is_at_turn(turn_for(need), draft, slot)
   proved require @unsent == 0 and @is_writing(draft, slot)
 
   claim @unsent == 0 and @is_writing(draft, slot) and draft.continues(old draft)
-  claim @has_ended(turn_for(need), result, draft, slot)
+  claim @has_ended(turn_for(need), result, draft, slot) and (result or draft.has_repeat)
 
   for position in @first_unfinished..@ring.size {
     invariant @unsent == 0 and @is_writing(draft, slot) and draft.continues(old draft)
-    invariant @is_at_turn(turn_for(need), draft)
-    invariant every earlier in 0..position { @need(earlier, draft.now) != need }
+    invariant @is_at_turn(turn_for(need), draft, slot)
+    invariant every earlier in 0..position {
+      @need(earlier, draft.now) != need or @may_pass_over(earlier, draft, slot)
+    }
 
     if @need(position, draft.now) != need { continue }
-    if not @send(position, edit draft, edit slot) { return false }
+
+    // If even the first repeat doesn't fit, it may never, so the others don't wait for it.
+    if not @send(position, edit draft, edit slot) and draft.has_repeat { return false }
   }
 
   true
@@ -428,17 +470,24 @@ fn Outbox.send_repeats(edit self, need: Need, edit draft: Draft, edit slot: [u8]
 // Spare room goes to a sweep around the ring, which carries on from slot to slot. That makes long,
 // cheap runs, and spaces the copies widely, which helps in an outage that's longer than planned.
 fn Outbox.send_spare_copies(edit self, edit draft: Draft, edit slot: [u8]) -> Bool {
-  proved require @unsent == 0 and @is_writing(draft, slot) and @is_at_turn(spare_turn, draft)
+  proved require @unsent == 0 and @is_writing(draft, slot) and @is_at_turn(spare_turn, draft, slot)
 
   claim @unsent == 0 and @is_writing(draft, slot) and draft.continues(old draft)
-  claim @is_at_turn(spare_turn, draft)
+  claim @is_at_turn(spare_turn, draft, slot)
 
+  size_before = draft.writer.size
   for _ in 0..@ring.size {
     invariant @unsent == 0 and @is_writing(draft, slot) and draft.continues(old draft)
 
     is_just_sent = @ring.at(@sweep_position).last_sent == draft.now
-    if not is_just_sent and not @send(@sweep_position, edit draft, edit slot) { return false }
-    @sweep_position = if @sweep_position + 1 < @ring.size { @sweep_position + 1 } else { 0 }
+    next = if @sweep_position + 1 < @ring.size { @sweep_position + 1 } else { 0 }
+    if not is_just_sent and not @send(@sweep_position, edit draft, edit slot) {
+      // If all the spare room was too little for it, the next slot starts after it.
+      if draft.writer.size == size_before { @sweep_position = next }
+      return false
+    }
+
+    @sweep_position = next
   }
 
   true
@@ -472,7 +521,7 @@ inline fn Outbox.send(edit self, position: Size, edit draft: Draft, edit slot: [
   if is_first or now < entry.first_sent { entry.first_sent = now }
   entry.last_sent = now
   entry.sends = entry.sends.checked_add(1) else sent_too_often()
-  if is_first { @unsent -= 1 }
+  if is_first { @unsent -= 1 } else { draft.has_repeat = true }
   true
 }
 

@@ -81,7 +81,7 @@ pub fn outlasts_outage(
   require start + outbox.settings.capacity * outbox.settings.interval <= u32.max_value()
   proved require has_two_chances(slots, start, outbox.settings)
 
-  // If `record` accepts the reading, it's in a message that gets through, or a slot was crowded.
+  // If `record` accepts the reading, it's in a message that gets through, or it was crowded out.
   claim succeeds and result
 
   settings = outbox.settings
@@ -108,9 +108,9 @@ pub fn outlasts_outage(
     }
 
     if not slots.has(now) { continue }
-    spec before = outbox.ring
+    spec before = outbox
     size = outbox.fill(edit slot, Time(now))
-    spec is_crowded = is_crowded or was_crowded(outbox, before, Time(now), slot, size)
+    spec is_crowded = is_crowded or was_crowded_out(position, outbox, before, Time(now), slot, size)
     is_down = down_from <= now and now - settings.outage < down_from
     if not is_down and size > 0 and message.decode(slot[..size]).readings.has(followed) {
       return proof_only(true)
@@ -126,15 +126,26 @@ inline fn try_record(edit outbox: Outbox, reading: Reading) -> Bool {
   true
 }
 
-// Whether unsent readings and due repeats filled a slot by themselves, and still didn't all fit.
-spec fn was_crowded(outbox: Outbox, before: Ring, now: Time, slot: [u8], size: Int) -> Bool {
-  message.is_full(slot, size)
-    and (any position in 0..before.size {
-      not outbox.was_sent(position, before) and outbox.turn(before.at(position), now) < owed_turn
-    })
-    and every position in 0..before.size {
-      if outbox.was_sent(position, before) { outbox.turn(before.at(position), now) < owed_turn }
-    }
+// Whether a reading that was unsent or due was left out of a slot, either because it was too big or
+// because other such readings filled the slot by themselves.
+spec fn was_crowded_out(
+  position: Int,
+  outbox: Outbox,
+  before: Outbox,
+  now: Time,
+  slot: [u8],
+  size: Int,
+) -> Bool {
+  ring = before.ring
+  has_only_needed = every other in 0..ring.size {
+    if outbox.was_sent(other, ring) { outbox.turn(ring.at(other), now) < owed_turn }
+  }
+
+  0 <= position < ring.size
+    and not outbox.was_sent(position, ring)
+    and outbox.turn(ring.at(position), now) < owed_turn
+    and message.is_full(slot, size)
+    and (has_only_needed or outbox.is_too_big(ring.at(position), before.unsent_readings(), slot))
 }
 
 // What's true of a reading that hasn't got through by `now`. Either it has had no slot, or the

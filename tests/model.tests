@@ -52,26 +52,39 @@ fn Model.turn(self, kept: Kept, now: Int) -> Turn {
 }
 
 fn Model.fill(edit self, slot_size: Int, now: Int) -> List<Reading> {
-  start = @kept.find_where(kept => kept.reading.time == @sweep_from) else 0
   queue = List
-    .filled_by(@kept.size, at => at)
-    .filter(at => @kept[at].sent_at.last() != now)
-    .sorted_by(at => {
-      turn = @turn(@kept[at], now)
-      (Int(turn), turn == :spare and at < start)
-    })
+    .filled_by(@kept.size, at => (@turn(@kept[at], now), at))
+    .filter(((turn, at)) => turn != :spare and @kept[at].sent_at.last() != now)
+    .sorted_by(((turn, _)) => Int(turn))
 
-  var sent = List<Reading>()
-  for at in queue {
-    reading = @kept[at].reading
-    if @turn(@kept[at], now) == :spare { @sweep_from = reading.time }
-    if message_size(@settings.interval, sent + [reading]) > slot_size { return sent }
-    sent.push(reading)
-    @kept[at].sent_at.push(now)
+  var sent = List<Reading>(), has_repeat = false
+  for (turn, at) in queue {
+    if @send(at, edit sent, slot_size, now) {
+      has_repeat = turn != :unsent
+    } else if turn == :unsent or has_repeat {
+      return sent
+    }
   }
 
-  @sweep_from = @kept.get(start).map(kept => kept.reading.time)
+  start = @kept.find_where(kept => kept.reading.time == @sweep_from) else 0
+  needed = sent.size
+  for step in 0..@kept.size {
+    at = (start + step) % @kept.size
+    if @kept[at].sent_at.last() == now or @send(at, edit sent, slot_size, now) { continue }
+    next = if sent.size > needed { at } else { (at + 1) % @kept.size }
+    @sweep_from = @kept[next].reading.time
+    break
+  }
+
   sent
+}
+
+fn Model.send(edit self, at: Int, edit sent: List<Reading>, slot_size: Int, now: Int) -> Bool {
+  reading = @kept[at].reading
+  if message_size(@settings.interval, sent + [reading]) > slot_size { return false }
+  sent.push(reading)
+  @kept[at].sent_at.push(now)
+  true
 }
 
 fn message_size(interval: Int, readings: [Reading]) -> Int {
