@@ -14,6 +14,10 @@ fn Outbox.record_calm(edit self, from: Int, to: Int) {
   for minute in from..to { expect @record(at_minute(minute)) is none }
 }
 
+fn Outbox.sudden_minutes(self) -> List<Int> {
+  @entries().filter(entry => entry.is_sudden).map(entry => Int(entry.reading.time) / 60)
+}
+
 // Fills a slot, and returns the minutes of the readings in its message.
 fn Outbox.transmit(edit self, minute: Int, slot_size: Size) -> List<Int> {
   var slot = List.filled(slot_size, u8(0))
@@ -120,6 +124,24 @@ test "a finished reading is owed more repeats if a sudden change follows it" {
 
   _ = outbox.record(at_minute(10, 50))
   expect outbox.transmit(145, 99)[..2] == [10, 9]
+}
+
+test "a late reading or a stray time doesn't hide the sudden change after it" {
+  var outbox = Outbox(usual)
+  outbox.record_calm(1, 10)
+  _ = outbox.record(at_minute(each(0, 70_000_000)))
+  minute = each(10, 11)
+  _ = outbox.record(at_minute(minute, 400))
+  expect outbox.sudden_minutes() == [9, minute]
+}
+
+test "a spike that's recorded late is a sudden change on both sides" {
+  var outbox = Outbox(usual)
+  outbox.record_calm(0, 5)
+  outbox.record_calm(6, 20)
+  _ = outbox.record(at_minute(5, 400))
+  outbox.record_calm(20, 25)
+  expect outbox.sudden_minutes() == [4, 6, 5]
 }
 
 test "spare room sweeps around the ring" {
