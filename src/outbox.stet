@@ -44,6 +44,16 @@ pub type Outbox {
   claim every position in 0..@ring.size {
     @ring.at(position).first_sent <= @ring.at(position).last_sent
   }
+  // No sudden change in one interval goes unmarked, whatever order its readings came in.
+  claim every from in 0..@ring.size {
+    every to in 0..@ring.size {
+      if @ring.at(to).reading.time == @ring.at(from).reading.time + @settings.interval
+          and (Int(@ring.at(to).reading.level) - @ring.at(from).reading.level).abs()
+            >= @settings.sudden_change {
+        @ring.at(from).is_sudden and @ring.at(to).is_sudden
+      }
+    }
+  }
   // A slot never skips a reading that needs a repeat.
   claim @first_unfinished <= @ring.size - @unsent
   claim every position in 0..@first_unfinished {
