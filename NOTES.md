@@ -28,8 +28,9 @@
   until it has a repeat, one that's due or owed and doesn't fit is passed over, and stays so.
 - If a slot's first spare copy doesn't fit, that reading waits for the sweep's next round.
 - A reading counts as sent once `fill` has written it, whether or not the radio then works.
-- A change is measured from the reading that was recorded before, and averaged over skipped
-  intervals. `sudden_margin` counts recorded readings, and not intervals.
+- A new reading is compared with the nearest in time on each side that the ring has, and the change
+  is averaged over skipped intervals. `sudden_margin` counts readings in the order that they were
+  recorded, both ways from each end of the change, and not intervals.
 - If the clock is set back to before a reading's last transmission, that reading is due at once. If
   it's set back to before the first, the reading's plan starts again.
 - A span that's backward, or has no multiple of the interval in it, has no samples and no gaps.

@@ -2,7 +2,7 @@
 
 import ./message { Writer, min_slot_size }
 import ./reading { Reading, Time }
-import ./ring { Entry, Ring }
+import ./ring { Entry, Neighbors, Ring }
 import ./schedule { Need }
 import ./settings { Settings }
 
@@ -110,8 +110,7 @@ pub fn Outbox.record(edit self, reading: Reading) -> Reading? fails BadTime {
   spec before = old @ring
   spec shift = Int(before.size == (old @settings).capacity)
   spec margin = (old @settings).sudden_margin
-  spec is_change = before.size > 0
-    and schedule.is_sudden(before.at(before.size - 1).reading, reading, old @settings)
+  spec is_change = any neighbor in 0..before.size { (old self).is_change(neighbor, reading) }
 
   claim fails
     == (reading.time % @settings.interval != 0
@@ -129,7 +128,7 @@ pub fn Outbox.record(edit self, reading: Reading) -> Reading? fails BadTime {
       is_marked(
         before.at(position + shift),
         @ring.at(position),
-        is_change and position >= @ring.size - 1 - margin,
+        (old self).is_in_margin(position + shift, reading),
       )
     }
   }
@@ -152,11 +151,9 @@ pub fn Outbox.record(edit self, reading: Reading) -> Reading? fails BadTime {
   }
 
   if reading.time % @settings.interval != 0 { fail :between_intervals }
-  @latest_time = @latest_time_with(reading.time)
-
-  if @ring.size > 0 and schedule.is_sudden(@ring.at(@ring.size - 1).reading, reading, @settings) {
-    @mark_sudden_change()
-  }
+  latest_time = @latest_time_with(reading.time)
+  @mark_sudden_changes(reading)
+  @latest_time = latest_time
 
   is_sudden = @margin_left > 0
   if is_sudden { @margin_left -= 1 }
@@ -178,22 +175,96 @@ spec fn is_marked(was: Entry, entry: Entry, is_in_margin: Bool) -> Bool {
   entry == Entry { ..was, is_sudden: was.is_sudden or is_in_margin }
 }
 
-// Marks the margins of a change between the newest reading and the next one.
-fn Outbox.mark_sudden_change(edit self) {
+// Whether a new reading is next in time to the one at this position, with a sudden change between.
+spec fn Outbox.is_change(self, neighbor: Int, reading: Reading) -> Bool {
+  @ring.is_next_to(neighbor, reading.time)
+    and schedule.is_sudden(@ring.at(neighbor).reading, reading, @settings)
+}
+
+// Whether a position is near either end of a sudden change that a new reading makes.
+spec fn Outbox.is_in_margin(self, position: Int, reading: Reading) -> Bool {
+  any neighbor in 0..@ring.size {
+    @is_change(neighbor, reading)
+      and min((position - neighbor).abs(), @ring.size - position) < @settings.sudden_margin
+  }
+}
+
+// Compares a new reading with the nearest in time on each side. The one that was recorded last may
+// be neither, and a change would be lost if it was averaged over the distance to that.
+fn Outbox.mark_sudden_changes(edit self, reading: Reading) {
+  proved require reading.time % @settings.interval == 0
+  proved require every position in 0..@ring.size { @ring.at(position).reading.time != reading.time }
+
+  spec is_change = any neighbor in 0..old @ring.size { (old self).is_change(neighbor, reading) }
+
   claim @unsent == old @unsent and @ring.size == old @ring.size
-  claim @margin_left == @settings.sudden_margin and @latest_time == old @latest_time
+  claim @margin_left == if is_change { @settings.sudden_margin } else { old @margin_left }
+  claim every position in 0..@ring.size {
+    is_marked(
+      (old @ring).at(position),
+      @ring.at(position),
+      (old self).is_in_margin(position, reading),
+    )
+  }
+
+  claim every position in 0..@ring.size {
+    held = @ring.at(position).reading
+    if (Int(held.time) - reading.time).abs() == @settings.interval
+        and (Int(held.level) - reading.level).abs() >= @settings.sudden_change {
+      @ring.at(position).is_sudden and @margin_left > 0
+    }
+  }
+
+  prove every position in 0..@ring.size {
+    held = @ring.at(position).reading
+    if (Int(held.time) - reading.time).abs() == @settings.interval
+        and (Int(held.level) - reading.level).abs() >= @settings.sudden_change {
+      @is_change(position, reading)
+    }
+  }
+
+  neighbors = @neighbors(reading.time)
+  if neighbors.earlier is some(position) { @mark_if_sudden(position, reading) }
+  if neighbors.later is some(position) { @mark_if_sudden(position, reading) }
+}
+
+fn Outbox.neighbors(self, time: Time) -> Neighbors {
+  claim every position in 0..@ring.size {
+    (result.earlier == position or result.later == position)
+      == (@ring.is_next_to(position, time) and @ring.at(position).reading.time != time)
+  }
+
+  // Nearly every reading comes in order, and needs no search.
+  newest = @ring.size - 1
+  if newest >= 0 and @ring.at(newest).reading.time == @latest_time and time > @latest_time {
+    return Neighbors { earlier: newest }
+  }
+
+  @ring.neighbors(time)
+}
+
+// Marks the margins of any sudden change between a new reading and this neighbor of it.
+fn Outbox.mark_if_sudden(edit self, neighbor: Size, reading: Reading) {
+  if not schedule.is_sudden(@ring.at(neighbor).reading, reading, @settings) { return }
+  @mark_around(neighbor)
+  @mark_around(@ring.size)
+  @margin_left = @settings.sudden_margin
+}
+
+fn Outbox.mark_around(edit self, center: Size) {
+  claim @unsent == old @unsent and @ring.size == old @ring.size and @latest_time == old @latest_time
   claim every position in 0..@ring.size {
     is_marked(
       (old self).ring.at(position),
       @ring.at(position),
-      position >= @ring.size - @settings.sudden_margin,
+      (position - center).abs() < @settings.sudden_margin,
     )
   }
 
-  start = max(@ring.size - @settings.sudden_margin, 0)
-  for position in start..@ring.size { @ring.at(position).is_sudden = true }
+  start = max(center + 1 - @settings.sudden_margin, 0)
+  end = min(center + @settings.sudden_margin, @ring.size)
+  for position in start..end { @ring.at(position).is_sudden = true }
   @first_unfinished = min(@first_unfinished, start)
-  @margin_left = @settings.sudden_margin
 }
 
 // Returns the latest of this time and those in the ring, and fails if the ring already has it.

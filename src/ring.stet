@@ -41,6 +41,39 @@ pub fn Ring.at(self, position: Size) -> edit Entry {
   @entries[@index(position)]
 }
 
+// Whether no other reading comes between this time and the reading at this position.
+pub spec fn Ring.is_next_to(self, position: Int, time: Time) -> Bool {
+  if not (0 <= position < @size) { return false }
+  own = @at(position).reading.time
+  every other in 0..@size {
+    not (min(own, time) < @at(other).reading.time < max(own, time))
+  }
+}
+
+// The positions of the readings that are nearest to a time, on each side of it.
+pub data Neighbors { earlier: Size? = none, later: Size? = none }
+
+pub fn Ring.neighbors(self, time: Time) -> Neighbors {
+  claim if result.earlier is some(at) { @is_next_to(at, time) and @at(at).reading.time < time }
+  claim if result.later is some(at) { @is_next_to(at, time) and @at(at).reading.time > time }
+  claim (result.earlier is none) == every at in 0..@size { @at(at).reading.time >= time }
+  claim (result.later is none) == every at in 0..@size { @at(at).reading.time <= time }
+
+  var found = Neighbors {}
+  for position in 0..@size {
+    held = @at(position).reading.time
+    if held < time {
+      if found.earlier is some(best) and @at(best).reading.time > held { continue }
+      found.earlier = position
+    } else if held > time {
+      if found.later is some(best) and @at(best).reading.time < held { continue }
+      found.later = position
+    }
+  }
+
+  found
+}
+
 // Returns the entry that was overwritten, if the ring was full.
 pub fn Ring.push(edit self, entry: Entry) -> Entry? {
   spec shift = Int(result is not none)

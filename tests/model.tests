@@ -6,7 +6,7 @@ import tidegauge { Outbox, Reading, Settings, Time }
 data Kept { reading: Reading, number: Int, sent_at: List<Int> = [] }
 
 // `sweep_from` is the time of the reading that the sweep stopped at, and `changes` has the number
-// of each reading that came just after a sudden change.
+// of each reading at either end of a sudden change.
 type Model {
   settings: Settings,
   kept: List<Kept> = [],
@@ -15,12 +15,13 @@ type Model {
 }
 
 fn Model.record(edit self, reading: Reading) -> Reading? {
-  var number = 0
-  if @kept.last() is some(before) {
-    number = before.number + 1
-    intervals = (Int(reading.time) - before.reading.time).abs() / @settings.interval
-    change = (Int(reading.level) - before.reading.level).abs()
-    if change / intervals >= @settings.sudden_change { @changes.push(number) }
+  number = @kept.last().map(kept => kept.number + 1) else 0
+  by_time = @kept.sorted_by(kept => kept.reading.time)
+  place = by_time.count(kept => kept.reading.time < reading.time)
+  for neighbor in by_time[..place].last_items(1) + by_time[place..].first_items(1) {
+    intervals = (Int(reading.time) - neighbor.reading.time).abs() / @settings.interval
+    change = (Int(reading.level) - neighbor.reading.level).abs()
+    if change / intervals >= @settings.sudden_change { @changes.extend([neighbor.number, number]) }
   }
 
   @kept.push(Kept { reading, number })
@@ -31,8 +32,7 @@ fn Model.record(edit self, reading: Reading) -> Reading? {
 }
 
 fn Model.is_sudden(self, kept: Kept) -> Bool {
-  margin = @settings.sudden_margin
-  @changes.any(after => after - margin <= kept.number < after + margin)
+  @changes.any(end => (kept.number - end).abs() < @settings.sudden_margin)
 }
 
 type Turn = unsent | sudden | planned | owed | spare
