@@ -1,25 +1,7 @@
 # Notes
 
 ## Open questions
-- When more readings are unsent than a slot holds, which go first? The oldest do, since the ring
-  would overwrite them first. A warning service might prefer the newest.
-- Does the link say which gauge a message came from? We assume so, and spend no bytes on a station
-  id. The caller keeps one receiver for each gauge.
-- How far apart are the slots? The spec says "every few minutes", so `slot_period` is five minutes
-  unless it's set. The outbox believes it, and doesn't check it against the calls of `fill`. With
-  15-minute slots and a ring of 125, a planned outage then loses 10 readings, with no warning. The
-  alternative is to give it no default.
-- May an owner turn off the extra repeats that the spec asks for? `extra_repeats: 0` is accepted.
-  A sudden change then gets its repeats first, but no more of them. The alternative is to refuse 0.
-- Should `record` also report a reading that's overwritten while it still needs a repeat, or should
-  the smallest ring have some slack? At 125, one late slot can lose a reading to a planned outage,
-  and in 26-byte slots one sudden change's repeats can cost 17. If the ring only spans two slots, a
-  sudden change gets no more repeats than calm water.
-- Can the clock that's given to `fill` jump? One slot at a time that's an hour early can cost five
-  readings in a planned outage, since the jump back to the right time looks like a long wait. The
-  alternative is to space repeats by counting slots.
-- Which is right if a time is recorded twice? While the ring has the first, the second is refused.
-  So the shore keeps a level from a clock that ran ahead. Sending both would mark it missing.
+None.
 
 ## Rules that must always hold
 1. A message never exceeds its slot.
@@ -32,10 +14,24 @@
    readings and the repeats that are due. That takes a ring of exactly this span or more, so a
    smaller one is refused:
    `capacity × interval ≥ (⌈outage ÷ slot_period⌉ + 1) × slot_period`.
-6. A sudden change gets `extra_repeats` more planned repeats than calm water, and gets them first.
+6. A sudden change gets more planned repeats than calm water, for all settings that are accepted,
+   and gets them first.
 7. The outbox never grows, and never loses an unsent reading without saying so.
+8. Every reading that leaves the ring was sent twice at least `outage` apart, or is returned by
+   `record`, or is counted in `cut_short`. That's so however small or late the slots are.
+9. `cut_short` starts at 0, and never falls or wraps. It rises by one just when `record` overwrites
+   a reading that has been sent, and whose last transmission was less than `outage` after its first,
+   by the times that `entries()` shows. Any transmission counts, a spare copy too.
 
 ## Other rules
+- `slot_period` has no default. The outbox believes it, and doesn't check it against the calls of
+  `fill`.
+- The smallest ring has no slack for a slot that's late or tight.
+- Repeats are spaced by the `now` that's given to `fill`, and not by counting slots.
+- Unsent readings go oldest first, since the ring would overwrite them first.
+- If a time is recorded twice while the ring has it, the first stands and the second is refused. So
+  the shore keeps a level from a clock that ran ahead.
+- Messages carry no station id. The caller keeps one receiver for each gauge.
 - A message ends at the first reading that doesn't fit, even if a later choice would be smaller. But
   until it has a repeat, one that's due or owed and doesn't fit is passed over, and stays so.
 - If a slot's first spare copy doesn't fit, that reading waits for the sweep's next round.
