@@ -15,7 +15,7 @@ fn level_at(minute: Int) -> Level {
 }
 
 fn time_link(capacity: tidegauge.Capacity, slot_size: Size) {
-  var outbox = Outbox(Settings { interval: 60, capacity, sudden_change: 50 })
+  var outbox = Outbox(Settings { interval: 60, capacity, sudden_change: 50, slot_period: 300 })
   var slots = List.filled(minutes / 5 * slot_size, u8(0))
   started = Clock.monotonic()
   for minute in 0..minutes {

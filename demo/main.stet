@@ -10,7 +10,7 @@ const outage = Span { first: at(9, 0), last: at(10, 45) }
 const tsunami = Span { first: at(9, 30), last: at(10, 30) }
 
 fn main() {
-  var outbox = Outbox(Settings { interval: 60, capacity: 360, sudden_change: 50 })
+  var outbox = Outbox(Settings { interval: 60, capacity: 360, sudden_change: 50, slot_period: 300 })
   var receiver = Receiver(interval: 60)
   var slot = [u8(0); 28], rng = random.new(1), sent = 0, arrived = 0
 

@@ -1,7 +1,13 @@
 // These tests take a reading each minute, and name it by its minute.
 import random
 
-const usual = Settings { interval: 60, capacity: 200, sudden_change: 50, sudden_margin: 1 }
+const usual = Settings {
+  interval: 60,
+  capacity: 200,
+  sudden_change: 50,
+  slot_period: 300,
+  sudden_margin: 1,
+}
 
 // Returns the size of a slot that holds just so many small readings in one run.
 fn room_for(readings: Size) -> Size { 9 + readings }
@@ -193,7 +199,7 @@ test "no reading is sent twice in the same second" {
 }
 
 test "the usual margin covers the flat crest of a wave" {
-  var outbox = Outbox(Settings { interval: 60, capacity: 200, sudden_change: 50 })
+  var outbox = Outbox(Settings { interval: 60, capacity: 200, sudden_change: 50, slot_period: 300 })
   for minute, level in [i32(0), 0, 0, 0, 300, 340, 360, 340, 300, 0, 0, 0, 0] {
     _ = outbox.record(at_minute(minute, level))
   }

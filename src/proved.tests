@@ -10,7 +10,7 @@ test "a run carries readings to the shore" {
     :pad(0),
     :deliver(0),
   ]
-  settings = Settings { interval: 60, capacity: 125, sudden_change: 50 }
+  settings = Settings { interval: 60, capacity: 125, sudden_change: 50, slot_period: 300 }
   receiver = run(settings, steps) else panic("the ring is long enough")
   expect receiver.level_at(60) == 7 and receiver.level_at(120) is none
   expect run(Settings { ..settings, capacity: 124 }, steps) is none

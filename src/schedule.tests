@@ -1,4 +1,11 @@
-const usual = Settings { interval: 10, capacity: 200, sudden_change: 50, outage: 100, repeats: 3 }
+const usual = Settings {
+  interval: 10,
+  capacity: 200,
+  sudden_change: 50,
+  slot_period: 300,
+  outage: 100,
+  repeats: 3,
+}
 
 // The repeats are due 25, 50 and 100 seconds after the first transmission, which was at 1000.
 fn calm_need(sends: u32, last_sent: Time, now: Time) -> Need {

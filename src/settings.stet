@@ -21,11 +21,12 @@ pub data Settings {
   // site's fastest tide and its noise can make.
   sudden_change: LevelChange,
 
+  // The time from one slot to the next. It's only used to refuse a ring that's too short. It has no
+  // default, since a guess that's too low would let such a ring through.
+  slot_period: Seconds,
+
   // The longest outage to outlast.
   outage: Seconds = 2 * 60 * 60,
-
-  // The time from one slot to the next. It's only used to refuse a ring that's too short.
-  slot_period: Seconds = 5 * 60,
 
   // How many repeats to plan for every reading.
   repeats: Repeats = 1,

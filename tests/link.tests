@@ -2,7 +2,14 @@
 import random
 import tidegauge { Level, Outbox, Reading, Receiver, Settings, Span, Time }
 
-const settings = Settings { interval: 60, capacity: 360, sudden_change: 50, outage: 2 * 60 * 60 }
+const settings = Settings {
+  interval: 60,
+  capacity: 360,
+  sudden_change: 50,
+  slot_period: 300,
+  outage: 2 * 60 * 60,
+}
+
 const first_day = Span { first: 0, last: 24 * 60 * 60 - 1 }
 const surge_minute = 700
 
@@ -91,7 +98,8 @@ test "whatever is lost, damaged, doubled or reordered, the series is exact or mi
 
 // Each slot holds a new reading and one repeat, unless that repeat is of the wild level.
 test "one wild level doesn't cost the readings of the outage before it" {
-  var outbox = Outbox(Settings { interval: 300, capacity: 288, sudden_change: 250 })
+  var outbox =
+    Outbox(Settings { interval: 300, capacity: 288, sudden_change: 250, slot_period: 300 })
   var receiver = Receiver(300), slot = [u8(0); tidegauge.min_slot_size]
   for minute in 0..2 * 24 * 60 by 5 {
     now = Time(minute * 60)

@@ -87,7 +87,7 @@ fn expect_exact_edge(settings: Settings, phase: Int, is_slot_first: Bool) {
   expect Gauge { ..gauge, settings: smaller, slot_size: 20 + capacity }.can_lose_a_reading()
 }
 
-const usual = Settings { interval: 60, capacity: 1, sudden_change: 50 }
+const usual = Settings { interval: 60, capacity: 1, sudden_change: 50, slot_period: 300 }
 
 // Returns the first and last minute of each gap, if the messages of minutes 200 to 315 are lost.
 fn minutes_lost(capacity: tidegauge.Capacity) -> List<(Int, Int)> {
@@ -97,7 +97,7 @@ fn minutes_lost(capacity: tidegauge.Capacity) -> List<(Int, Int)> {
     .map(gap => (Int(gap.first) / 60, Int(gap.last) / 60))
 }
 
-test "by default, a reading each minute needs a ring of 125" {
+test "with a slot every five minutes, a reading each minute needs a ring of 125" {
   expect minutes_lost(121) == [(196, 199)]
   expect minutes_lost(124) == [(196, 196)]
   expect minutes_lost(125).is_empty()
