@@ -122,6 +122,19 @@ test "both sides of a sudden change are repeated ahead of older, calm readings" 
   expect outbox.transmit(160, room_for(10)) == [29, 30] + minutes(0, 6)
 }
 
+test "with one extra repeat, a sudden change is due after half an outage and a whole one" {
+  var outbox = Outbox(Settings { ..usual, extra_repeats: 1 })
+  outbox.record_calm(0, 1)
+  _ = outbox.record(at_minute(1, 50))
+  _ = outbox.transmit(1, 99)
+  for due in [Time(60 + 3600), 60 + 7200] {
+    expect outbox.need(1, due - 1) == :waiting and outbox.need(1, due) == :urgent
+    expect outbox.transmit(due / 60, 99) == [0, 1]
+  }
+
+  expect outbox.need(1, 99_999) == :finished
+}
+
 test "a finished reading is owed more repeats if a sudden change follows it" {
   var outbox = Outbox(usual)
   outbox.record_calm(0, 10)

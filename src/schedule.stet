@@ -42,6 +42,12 @@ pub spec fn planned_repeats(entry: Entry, settings: Settings) -> Int {
   settings.repeats + if entry.is_sudden { settings.extra_repeats } else { 0 }
 }
 
+pub proof fn sudden_change_gets_more_repeats(sudden: Entry, calm: Entry, settings: Settings) {
+  require sudden.is_sudden and not calm.is_sudden
+
+  claim planned_repeats(sudden, settings) > planned_repeats(calm, settings)
+}
+
 // Whether a reading has had all of its planned repeats, with the last an outage after it was first
 // sent.
 pub spec fn is_finished(entry: Entry, settings: Settings) -> Bool {
@@ -81,6 +87,9 @@ pub fn need(entry: Entry, now: Time, settings: Settings) -> Need {
   claim if result == :finished and entry.is_sudden {
     entry.sends >= 1 + settings.repeats + settings.extra_repeats
   }
+
+  // The transmissions that are enough for calm water are never enough for a sudden change.
+  claim if entry.is_sudden and entry.sends <= 1 + settings.repeats { result != :finished }
 
   when_due: Need = if entry.is_sudden { :urgent } else { :due }
 

@@ -5,7 +5,7 @@ import ./ring { Capacity }
 
 // Each planned repeat halves a delay, and a delay has only 32 bits.
 pub type Repeats = Int where 1 <= it <= 16
-pub type ExtraRepeats = Int where 0 <= it <= 16
+pub type ExtraRepeats = Int where 1 <= it <= 16
 
 pub type Margin = Size where it > 0
 pub type LevelChange = u32 where it > 0

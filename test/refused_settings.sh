@@ -26,3 +26,9 @@ expect_refused() {
 
 check 'slot_period: 300'
 expect_refused 'outage: 7200' 'is missing `slot_period`'
+
+check 'slot_period: 300, extra_repeats: 1'
+check 'slot_period: 300, extra_repeats: 16'
+expect_refused 'slot_period: 300, repeats: 0' 'clause of `Repeats`'
+expect_refused 'slot_period: 300, extra_repeats: 0' 'clause of `ExtraRepeats`'
+expect_refused 'slot_period: 300, extra_repeats: 17' 'clause of `ExtraRepeats`'

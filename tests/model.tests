@@ -115,7 +115,7 @@ test "the outbox sends what the plain version does, even with a bad clock and se
     outage: u32(rng.between(1, capacity * interval - 1)),
     slot_period: 1,  // This allows the most rings. The slots below come at random.
     repeats: [1, 1, 2, 3, 16][rng.below(5)],
-    extra_repeats: [0, 1, 3, 16][rng.below(4)],
+    extra_repeats: [1, 2, 3, 16][rng.below(4)],
     sudden_margin: rng.between(1, 4),
   }
 
