@@ -13,6 +13,9 @@ pub type Outbox {
   // How many readings have never been sent. They're the ones that were recorded last.
   pub readonly unsent: Size = 0,
 
+  // How many readings were sent, but overwritten before a repeat that outlasts an outage.
+  pub readonly cut_short: u64 = 0,
+
   // No reading in the ring is later than this, so one that is later can't be a duplicate.
   latest_time: Time = 0,
 
@@ -61,6 +64,7 @@ pub type Outbox {
       and @ring.at(position).last_sent <= @last_slot_time
   }
   claim every method { @settings == old @settings }
+  claim every method except [record] { @cut_short == old @cut_short }
 
 // Some readings would be overwritten before the slot for their last repeat.
 pub data RingTooShort { min_capacity: Size }
@@ -94,7 +98,9 @@ pub SlotTooSmall is Shown {
 // Allocates the whole ring, so that `record` and `fill` never have to.
 pub fn Outbox.new(settings: Settings) -> Outbox fails RingTooShort {
   claim fails == (settings.capacity < schedule.min_capacity(settings))
-  claim if succeeds { result.settings == settings and result.ring.size == 0 }
+  claim if succeeds {
+    result.settings == settings and result.ring.size == 0 and result.cut_short == 0
+  }
 
   min_capacity = schedule.min_capacity(settings)
   if settings.capacity < min_capacity { fail RingTooShort { min_capacity } }
@@ -102,7 +108,8 @@ pub fn Outbox.new(settings: Settings) -> Outbox fails RingTooShort {
 }
 
 // Keeps a reading. In a full ring, it overwrites the one that was recorded first. If that one was
-// never sent, it's returned, since no receiver will ever see it.
+// never sent, it's returned, since no receiver will ever see it. If one outage could have taken all
+// of its transmissions, it's counted in `cut_short`.
 //
 // Times needn't rise. If they had to, one reading from a clock that jumped ahead would shut out all
 // the good ones after it.
@@ -118,7 +125,7 @@ pub fn Outbox.record(edit self, reading: Reading) -> Reading? fails BadTime {
   claim if succeeds { @ring.at(@ring.size - 1).reading == reading and @unsent > 0 }
   claim if fails { identical(self, old self) }
   claim never allocates
-  claim never panics
+  claim never panics except [cut_short_too_often]
   claim terminates
 
   // Only a full ring loses a reading, and the others keep their values and their history.
@@ -150,6 +157,14 @@ pub fn Outbox.record(edit self, reading: Reading) -> Reading? fails BadTime {
     }
   }
 
+  // Nor is a reading's cover against an outage, and nothing else is counted.
+  spec is_cut_short = succeeds
+    and shift == 1
+    and before.at(0).sends > 0
+    and before.at(0).last_sent < before.at(0).first_sent + (old @settings).outage
+
+  claim @cut_short == old @cut_short + Int(is_cut_short)
+
   if reading.time % @settings.interval != 0 { fail :between_intervals }
   latest_time = @latest_time_with(reading.time)
   @mark_sudden_changes(reading)
@@ -164,10 +179,18 @@ pub fn Outbox.record(edit self, reading: Reading) -> Reading? fails BadTime {
     if @first_unfinished > 0 { @first_unfinished -= 1 }
     if @sweep_position > 0 { @sweep_position -= 1 }
     if was_all_unsent { return entry.reading }
+    if entry.last_sent - entry.first_sent < @settings.outage {
+      @cut_short = @cut_short.checked_add(1) else cut_short_too_often()
+    }
   }
 
   @unsent += 1
   none
+}
+
+// With a reading every nanosecond, this takes 584 years.
+fn cut_short_too_often() -> never {
+  panic("the count of readings that were cut short overflowed")
 }
 
 // Whether an entry is as it was, except that it's now sudden if it's in the margin of a change.

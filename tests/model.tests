@@ -12,6 +12,7 @@ type Model {
   kept: List<Kept> = [],
   sweep_from: Time? = none,
   changes: List<Int> = [],
+  cut_short: Int = 0,
 }
 
 fn Model.record(edit self, reading: Reading) -> Reading? {
@@ -28,7 +29,10 @@ fn Model.record(edit self, reading: Reading) -> Reading? {
   if @kept.size <= @settings.capacity { return none }
   oldest = @kept.remove(0)
   if @sweep_from == oldest.reading.time { @sweep_from = none }
-  if oldest.sent_at.is_empty() { oldest.reading } else { none }
+  first = oldest.sent_at.min() else return oldest.reading
+  last = oldest.sent_at[oldest.sent_at.size - 1]
+  if last < first + @settings.outage { @cut_short += 1 }
+  none
 }
 
 fn Model.is_sudden(self, kept: Kept) -> Bool {
@@ -144,6 +148,7 @@ test "the outbox sends what the plain version does, even with a bad clock and se
     }
 
     expect outbox.unsent == model.kept.count(kept => kept.sent_at.is_empty())
+    expect outbox.cut_short == model.cut_short
     expect outbox.entries().map(entry => (entry.reading, entry.is_sudden, Int(entry.sends)))
       == model.kept.map(kept => (kept.reading, model.is_sudden(kept), Int(kept.sent_at.size)))
   }
