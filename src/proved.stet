@@ -220,3 +220,46 @@ pub proof fn uneven_slots_suffice(
   // The first chance comes within one wait, and the second within another after the outage.
   prove any time in slots { start <= time < start + longest_wait }
 }
+
+// ## No cover is lost in silence
+
+// Follows a reading until it leaves the ring, with any other readings, any clock and any sizes of
+// slot. The outbox may begin in any state. Returns none if the reading is refused, or never leaves.
+pub fn leaves_accounted_for(take outbox: Outbox, followed: Reading, steps: [Step]) -> Bool? {
+  // It was in two messages an outage apart, or the call that overwrote it returned or counted it.
+  claim succeeds and result != false
+
+  outage = outbox.settings.outage
+  _ = outbox.record(followed) catch _ { return none }
+
+  var sent_at = List<Time>()
+  spec var position = outbox.ring.size - 1
+  for step in steps {
+    invariant outbox.settings.outage == outage
+    invariant 0 <= position < outbox.ring.size and outbox.ring.at(position).reading == followed
+    invariant outbox.ring.at(position).sends == 0
+      or (sent_at.has(outbox.ring.at(position).first_sent)
+        and sent_at.has(outbox.ring.at(position).last_sent))
+
+    match step {
+      :record(reading) => {
+        count_before = outbox.cut_short
+        spec was_full = outbox.ring.size == outbox.settings.capacity
+        returned = outbox.record(reading) catch _ { continue }
+        spec position -= Int(was_full)
+        if outbox.entries().any(entry => entry.reading == followed) { continue }
+
+        is_covered = sent_at.any(early => sent_at.any(late => Int(late) - early >= outage))
+        return is_covered or returned == followed or outbox.cut_short > count_before
+      }
+      :fill(now, slot_size) => {
+        var slot = List.filled(slot_size, u8(0))
+        size = outbox.fill(edit slot, now) catch _ { continue }
+        if size > 0 and message.decode(slot[..size]).readings.has(followed) { sent_at.push(now) }
+      }
+      :pad(_) | :deliver(_) => {}
+    }
+  }
+
+  none
+}

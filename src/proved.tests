@@ -15,3 +15,14 @@ test "a run carries readings to the shore" {
   expect receiver.level_at(60) == 7 and receiver.level_at(120) is none
   expect run(Settings { ..settings, capacity: 124 }, steps) is none
 }
+
+// Likewise, the claim on `leaves_accounted_for` would hold if no reading ever left.
+test "a reading is followed out of the ring, however often it was sent" {
+  outbox =
+    Outbox(Settings { interval: 60, capacity: 1, sudden_change: 50, slot_period: 30, outage: 30 })
+  followed = Reading { time: 0, level: 7 }
+  fills = List.filled_by(each(0..=2), i => Step.fill(Time(30 * i), 18))
+  overwrite = Step.record(Reading { time: 60, level: 7 })
+  expect leaves_accounted_for(outbox, followed, fills) is none
+  expect leaves_accounted_for(outbox, followed, fills + [overwrite]) == true
+}
