@@ -235,7 +235,6 @@ pub fn leaves_accounted_for(take outbox: Outbox, followed: Reading, steps: [Step
   var sent_at = List<Time>()
   spec var position = outbox.ring.size - 1
   for step in steps {
-    invariant outbox.settings.outage == outage
     invariant 0 <= position < outbox.ring.size and outbox.ring.at(position).reading == followed
     invariant outbox.ring.at(position).sends == 0
       or (sent_at.has(outbox.ring.at(position).first_sent)
