@@ -18,10 +18,21 @@ None.
    and gets them first.
 7. The outbox never grows, and never loses an unsent reading without saying so.
 8. Every reading that leaves the ring was sent twice at least `outage` apart, or is returned by
-   `record`, or is counted in `cut_short`. That's so however small or late the slots are.
-9. `cut_short` starts at 0, and never falls or wraps. It rises by one just when `record` overwrites
-   a reading that has been sent, and whose last transmission was less than `outage` after its first,
-   by the times that `entries()` shows. Any transmission counts, a spare copy too.
+   `record` or `restore`, or is counted in `cut_short`. That's so however small or late the slots
+   are, and whatever settings it's restored with. For `restore`, it goes by the new `outage`.
+9. `cut_short` starts at 0, carries on from the image that's restored, and never falls or wraps. It
+   rises by one just when `record` overwrites, or `restore` leaves out, a reading that has been sent,
+   and whose last transmission was less than `outage` after its first, by the times that `entries()`
+   shows. Any transmission counts, a spare copy too.
+10. Restored with the same settings, an outbox goes on exactly as the saved one would have: the same
+    messages, byte for byte, and the same refusals, returned readings and counts.
+11. A power cut at any byte of a write restores that save or the one before it, never a mixture.
+    Which was saved last goes by the order of saves, through any restarts, and never by a clock.
+12. No bytes make restoring crash or hang, or give an outbox that breaks its rules.
+13. Saving never allocates, and changes nothing that's later sent. It needs at most 24 bytes for each
+    reading of `capacity`, plus 128, and less room than it needs is refused with nothing changed.
+14. An image is never accepted as a message, nor a message as an image.
+15. Restoring keeps the order of the readings that stay, their history, and their marks as sudden.
 
 ## Other rules
 - `slot_period` has no default. The outbox believes it, and doesn't check it against the calls of
@@ -42,3 +53,9 @@ None.
 - If the clock is set back to before a reading's last transmission, that reading is due at once. If
   it's set back to before the first, the reading's plan starts again.
 - A span that's backward, or has no multiple of the interval in it, has no samples and no gaps.
+- A ring that's too short is refused before the stores are looked at, so that's the reason given
+  even if neither is sound.
+- A margin that's still to come from before a restore runs its full length, even if a new sudden
+  change with a shorter `sudden_margin` comes in the middle of it.
+- An image isn't sound if a count in it has run out: a reading has been sent 2³² − 1 times, or
+  `cut_short` has no room to count all of its readings. No gauge gets there in 136 years.
