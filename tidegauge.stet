@@ -26,6 +26,7 @@ pub type Entry = ring.Entry
 pub type RingTooShort = outbox.RingTooShort
 pub type BadTime = outbox.BadTime
 pub type SlotTooSmall = outbox.SlotTooSmall
+pub type StoreTooSmall = outbox.StoreTooSmall
 
 pub type Receiver = receiver.Receiver
 pub type Span = receiver.Span
@@ -37,6 +38,9 @@ pub type Damaged = message.Damaged
 
 // The smallest slot, in bytes, that holds any one reading.
 pub const min_slot_size = message.min_slot_size
+
+// Returns how many bytes it takes to save an outbox of this capacity, however full it is.
+pub fn store_size(capacity: Capacity) -> Int { outbox.store_size(capacity) }
 
 // Reads one message, with no need for any other, or for the gauge's settings.
 pub fn decode(received: [u8]) -> Message fails Damaged { message.decode(received) }

@@ -6,4 +6,5 @@ test "a failure says what was wrong" {
     == "the message has a reading every 360 s, and not every 60 s"
   expect "{BadTime.already_recorded}" == "the ring already has a reading for that time"
   expect "{Damaged.bad_checksum}" == "the message doesn't match its checksum"
+  expect "{StoreTooSmall { needed: 250 }}" == "saving this outbox needs 250 bytes"
 }

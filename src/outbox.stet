@@ -1,8 +1,11 @@
 // The gauge's end of the link, which keeps recent readings and fills each slot from them.
 
+part saving
+
+import ./image { State }
 import ./message { Writer, min_slot_size }
 import ./reading { Reading, Time }
-import ./ring { Entry, Neighbors, Ring }
+import ./ring { Capacity, Entry, Neighbors, Ring }
 import ./schedule { Need }
 import ./settings { Settings }
 
@@ -28,6 +31,9 @@ pub type Outbox {
 
   // Where the next spare copies start.
   sweep_position: Size = 0,
+
+  // The number of the image that this was last saved as, or restored from.
+  internal readonly save_number: u64 = 0,
 } where unsent <= ring.size
   claim @sweep_position == 0 or @sweep_position < @ring.size
   claim every position in 0..@ring.size {

@@ -1,0 +1,99 @@
+// The format of a saved outbox. Every number has its lowest byte first, and only a level is signed.
+//
+//   8 bytes   "tidering", in ASCII
+//   1 byte    0. A message has its interval here, so neither can be taken for the other
+//   1 byte    the format's version, which is 1
+//   8 bytes   the number of the save, which is one more than that of the save before, modulo 2^64
+//   8 bytes   how many readings there are
+//   4 bytes   the setting `interval`
+//   4 bytes   the setting `sudden_change`
+//   8 bytes   the setting `sudden_margin`
+//   8 bytes   how many of the next readings are still part of a sudden change
+//   8 bytes   the position of the reading that the sweep goes on from, where the oldest is 0
+//   8 bytes   `cut_short`
+//   21 bytes  for each reading, in the order that they were recorded:
+//     4 bytes   its time
+//     4 bytes   its level, in two's complement
+//     4 bytes   how often it was sent
+//     4 bytes   when it was first sent
+//     4 bytes   when it was last sent
+//     1 byte    1 if it's marked as sudden, or else 0
+//   8 bytes   the CRC-64/XZ of all of the above
+//   8 bytes   the number of the save again, so that a write that stops short of the end shows
+
+must not panic
+
+import crc
+import ./reading { Seconds }
+import ./ring { Entry, Ring }
+import ./settings { LevelChange, Margin }
+
+const format_name = "tidering".bytes.load_le64(0)
+const format_version: u8 = 1
+
+const zero_offset = 8
+const version_offset = 9
+const number_offset = 10
+const count_offset = 18
+const state_offset = 26
+const entries_offset = 66
+const entry_size = 21
+const trailer_size = 16
+
+// What an image keeps of an outbox, apart from its readings.
+pub data State {
+  interval: Seconds,
+  sudden_change: LevelChange,
+  sudden_margin: Margin,
+  margin_left: Size,
+  sweep_position: Size,
+  cut_short: u64,
+}
+
+// Returns the size of an image that has this many readings.
+pub fn size_for(count: Size) -> Int { entry_offset(count) + trailer_size }
+
+fn entry_offset(position: Size) -> Int { entries_offset + entry_size * position }
+
+// ## Writing
+
+// Writes an image at the start of the store, and returns its size.
+pub fn write(number: u64, state: State, ring: Ring, edit store: [u8]) -> Size {
+  require size_for(ring.size) <= store.size
+
+  store.store_le64(0, format_name)
+  store[zero_offset] = 0
+  store[version_offset] = format_version
+  store.store_le64(number_offset, number)
+  store.store_le64(count_offset, u64(ring.size))
+  write_state(state, edit store)
+  for position in 0..ring.size { write_entry(ring.at(position), position, edit store) }
+
+  end = entry_offset(ring.size)
+  store.store_le64(end, crc.crc64(0, store[..end]))
+  store.store_le64(end + 8, number)
+  end + trailer_size
+}
+
+fn write_state(state: State, edit store: [u8]) {
+  require entries_offset <= store.size
+
+  store.store_le32(state_offset, state.interval)
+  store.store_le32(state_offset + 4, state.sudden_change)
+  store.store_le64(state_offset + 8, u64(state.sudden_margin))
+  store.store_le64(state_offset + 16, u64(state.margin_left))
+  store.store_le64(state_offset + 24, u64(state.sweep_position))
+  store.store_le64(state_offset + 32, state.cut_short)
+}
+
+fn write_entry(entry: Entry, position: Size, edit store: [u8]) {
+  require entry_offset(position) + entry_size <= store.size
+
+  at = entry_offset(position)
+  store.store_le32(at, entry.reading.time)
+  store.store_le32(at + 4, u32.wrap(entry.reading.level))
+  store.store_le32(at + 8, entry.sends)
+  store.store_le32(at + 12, entry.first_sent)
+  store.store_le32(at + 16, entry.last_sent)
+  store[at + 20] = u8(entry.is_sudden)
+}
