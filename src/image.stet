@@ -24,7 +24,7 @@
 must not panic
 
 import crc
-import ./reading { Seconds }
+import ./reading { Reading, Seconds }
 import ./ring { Entry, Ring }
 import ./settings { LevelChange, Margin }
 
@@ -49,6 +49,8 @@ pub data State {
   sweep_position: Size,
   cut_short: u64,
 }
+
+pub data Image { number: u64, state: State, entries: List<Entry> }
 
 // Returns the size of an image that has this many readings.
 pub fn size_for(count: Size) -> Int { entry_offset(count) + trailer_size }
@@ -96,4 +98,97 @@ fn write_entry(entry: Entry, position: Size, edit store: [u8]) {
   store.store_le32(at + 12, entry.first_sent)
   store.store_le32(at + 16, entry.last_sent)
   store[at + 20] = u8(entry.is_sudden)
+}
+
+// ## Reading
+
+// Returns the image at the start of the store, if it's sound.
+pub fn load(store: [u8]) -> Image? {
+  count = try whole_count(store)
+  state = try read_state(store)
+  var entries = List<Entry>()
+  entries.reserve(count)
+  for position in 0..count { entries.push(try read_entry(store, position)) }
+
+  if not follows_rules(state, entries) { return none }
+  Image { number: store.load_le64(number_offset), state, entries }
+}
+
+// Returns how many readings the store's image has, if all of it is there and undamaged.
+fn whole_count(store: [u8]) -> Size? {
+  if store.size < size_for(0) or store.load_le64(0) != format_name { return none }
+  if store[zero_offset] != 0 or store[version_offset] != format_version { return none }
+  count = try Size.of(store.load_le64(count_offset))
+  if size_for(count) > store.size { return none }
+
+  end = entry_offset(count)
+  if store.load_le64(end + 8) != store.load_le64(number_offset) { return none }
+  if store.load_le64(end) != crc.crc64(0, store[..end]) { return none }
+  count
+}
+
+fn read_state(store: [u8]) -> State? {
+  require entries_offset <= store.size
+
+  State {
+    interval: try Seconds.of(store.load_le32(state_offset)),
+    sudden_change: try LevelChange.of(store.load_le32(state_offset + 4)),
+    sudden_margin: try Margin.of(store.load_le64(state_offset + 8)),
+    margin_left: try Size.of(store.load_le64(state_offset + 16)),
+    sweep_position: try Size.of(store.load_le64(state_offset + 24)),
+    cut_short: store.load_le64(state_offset + 32),
+  }
+}
+
+fn read_entry(store: [u8], position: Size) -> Entry? {
+  require entry_offset(position) + entry_size <= store.size
+
+  at = entry_offset(position)
+  if store[at + 20] > 1 { return none }
+  Entry {
+    reading: Reading { time: store.load_le32(at), level: i32.wrap(store.load_le32(at + 4)) },
+    sends: store.load_le32(at + 8),
+    first_sent: store.load_le32(at + 12),
+    last_sent: store.load_le32(at + 16),
+    is_sudden: store[at + 20] == 1,
+  }
+}
+
+// ## The outbox's rules
+
+// A checksum only catches accidents, so this tests all that an outbox takes for granted.
+fn follows_rules(state: State, entries: [Entry]) -> Bool {
+  if state.sweep_position > 0 and state.sweep_position >= entries.size { return false }
+
+  // Any of the readings may yet be cut short, and the count mustn't wrap.
+  if state.cut_short > u64.max_value() - u64(entries.size) { return false }
+
+  var positions = Map<Int, Size>(), has_unsent = false
+  for position, entry in entries {
+    if not is_possible(entry, state) or (has_unsent and entry.sends > 0) { return false }
+    if positions.put(entry.reading.time, position) is not none { return false }
+    has_unsent = entry.sends == 0
+  }
+
+  for from in entries {
+    next = positions.get(Int(from.reading.time) + state.interval) else continue
+    if is_unmarked_change(from, entries[next], state) { return false }
+  }
+
+  true
+}
+
+// One transmission at two times could pass for cover against an outage. And `fill` has to be able
+// to count another.
+fn is_possible(entry: Entry, state: State) -> Bool {
+  entry.reading.time % state.interval == 0
+    and entry.first_sent <= entry.last_sent
+    and (entry.sends > 1 or entry.first_sent == entry.last_sent)
+    and entry.sends < u32.max_value()
+}
+
+// These two readings are an interval apart.
+fn is_unmarked_change(from: Entry, to: Entry, state: State) -> Bool {
+  (Int(to.reading.level) - from.reading.level).abs() >= state.sudden_change
+    and not (from.is_sudden and to.is_sudden)
 }

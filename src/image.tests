@@ -1,5 +1,4 @@
 import codec
-import ./reading { Reading }
 
 const usual = State {
   interval: 60,
@@ -40,4 +39,91 @@ const by_hand = [
 test "the format, worked by hand" {
   bytes = codec.from_hex(by_hand.join("").replace(" ", "")) else panic("it's all hex")
   expect written([sent, unsent]) == bytes
+  expect load(bytes) == Image { number: 258, state: usual, entries: [sent, unsent] }
+}
+
+test "bytes after an image are ignored" (rest: List<u8>) {
+  expect load(written([sent, unsent]) + rest)
+    == Image { number: 258, state: usual, entries: [sent, unsent] }
+}
+
+test "the extremes of every number read back" {
+  most = u32.max_value()
+  state = State {
+    interval: most,
+    sudden_change: most,
+    sudden_margin: 1 << 56,
+    margin_left: 1 << 56,
+    sweep_position: 1,
+    cut_short: u64.max_value() - 2,
+  }
+
+  entries: List<Entry> = [
+    Entry { ..sent, reading: Reading { time: most, level: i32.min_value() }, sends: most - 1 },
+    Entry { ..sent, reading: Reading { time: 0, level: i32.max_value() }, last_sent: most },
+  ]
+  expect load(written(entries, state)) == Image { number: 258, state, entries }
+}
+
+test "an image that's cut short, or has any one byte changed, isn't sound" {
+  var bytes = written([sent, unsent])
+  for at in 0..bytes.size {
+    expect load(bytes[..at]) is none
+    for flips in 1..256 {
+      bytes[at] ^= u8(flips)
+      expect load(bytes) is none
+      bytes[at] ^= u8(flips)
+    }
+  }
+}
+
+// Whether the usual image is sound once a byte is changed, and its checksum is made to match.
+fn is_sound_with(at: Size, byte: u8) -> Bool {
+  var bytes = written([sent, unsent])
+  bytes[at] = byte
+  bytes.store_le64(bytes.size - 16, crc.crc64(0, bytes[..bytes.size - 16]))
+  load(bytes) is not none
+}
+
+test is_sound_with {
+  58, 9   => true   // Another `cut_short`.
+  0, 'T'  => false  // Another format.
+  8, 60   => false  // An interval, where a message has it.
+  9, 0    => false  // Other versions.
+  9, 2    => false
+  18, 3   => false  // More readings than there are bytes for.
+  24, 255 => false
+  25, 255 => false
+  26, 0   => false  // Settings of 0.
+  30, 0   => false
+  34, 0   => false
+  41, 255 => false  // Margins that no setting allows.
+  49, 255 => false
+  50, 2   => false  // The sweep is past the last reading.
+  57, 255 => false
+  107, 2  => false  // A mark is neither 0 nor 1.
+}
+
+fn is_sound(entries: [Entry], state: State = usual) -> Bool {
+  load(written(entries, state)) is not none
+}
+
+test "an undamaged image that would break the outbox's rules isn't sound" {
+  expect not is_sound([sent, sent])
+  expect not is_sound([sent, unsent, Entry { reading: Reading { time: 600, level: 5 } }])
+  expect not is_sound([sent, Entry { reading: Reading { time: 721, level: 100 } }])
+  expect not is_sound([unsent, sent])
+  expect not is_sound([Entry { ..sent, first_sent: 901 }, unsent])
+  expect not is_sound([Entry { ..sent, sends: 1 }, unsent])
+  expect not is_sound([Entry { ..sent, sends: u32.max_value() }, unsent])
+  expect not is_sound([sent, unsent], State { ..usual, cut_short: u64.max_value() - 1 })
+}
+
+test "a sudden change has to be marked at both ends, in whichever order they were recorded" {
+  first = Entry { ..sent, is_sudden: each(false, true) }
+  change = each(49, 50, -50)
+  reading = Reading { time: u32(each(540, 660)), level: i32(change - 2) }
+  last = Entry { reading, is_sudden: each(false, true) }
+  stray = Entry { reading: Reading { time: 6000, level: 0 } }
+  expect is_sound([first, stray, last]) == (change == 49 or (first.is_sudden and last.is_sudden))
 }
