@@ -26,7 +26,12 @@ pub type Entry = ring.Entry
 pub type RingTooShort = outbox.RingTooShort
 pub type BadTime = outbox.BadTime
 pub type SlotTooSmall = outbox.SlotTooSmall
+
+pub type Store = outbox.Store
+pub type Restored = outbox.Restored
 pub type StoreTooSmall = outbox.StoreTooSmall
+pub type NoSoundImage = outbox.NoSoundImage
+pub type IntervalChanged = outbox.IntervalChanged
 
 pub type Receiver = receiver.Receiver
 pub type Span = receiver.Span

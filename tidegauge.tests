@@ -7,4 +7,7 @@ test "a failure says what was wrong" {
   expect "{BadTime.already_recorded}" == "the ring already has a reading for that time"
   expect "{Damaged.bad_checksum}" == "the message doesn't match its checksum"
   expect "{StoreTooSmall { needed: 250 }}" == "saving this outbox needs 250 bytes"
+  expect "{NoSoundImage {}}" == "neither store has a sound image of an outbox"
+  expect "{IntervalChanged { saved: 60, wanted: 120 }}"
+    == "the saved outbox has a reading every 60 s, and not every 120 s"
 }

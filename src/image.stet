@@ -52,6 +52,9 @@ pub data State {
 
 pub data Image { number: u64, state: State, entries: List<Entry> }
 
+// The numbers go round, so there's no last one after which a newer save would look older.
+pub fn Image.is_after(self, other: Image) -> Bool { 0 < @number -% other.number < u64(1) << 63 }
+
 // Returns the size of an image that has this many readings.
 pub fn size_for(count: Size) -> Int { entry_offset(count) + trailer_size }
 

@@ -2,9 +2,10 @@
 
 part saving
 
-import ./image { State }
+import ./image { Image, State }
+import ./marks
 import ./message { Writer, min_slot_size }
-import ./reading { Reading, Time }
+import ./reading { Reading, Seconds, Time }
 import ./ring { Capacity, Entry, Neighbors, Ring }
 import ./schedule { Need }
 import ./settings { Settings }
@@ -108,9 +109,13 @@ pub fn Outbox.new(settings: Settings) -> Outbox fails RingTooShort {
     result.settings == settings and result.ring.size == 0 and result.cut_short == 0
   }
 
+  check_capacity(settings)
+  Outbox { settings, ring: Ring(settings.capacity) }
+}
+
+fn check_capacity(settings: Settings) fails RingTooShort {
   min_capacity = schedule.min_capacity(settings)
   if settings.capacity < min_capacity { fail RingTooShort { min_capacity } }
-  Outbox { settings, ring: Ring(settings.capacity) }
 }
 
 // Keeps a reading. In a full ring, it overwrites the one that was recorded first. If that one was
@@ -185,7 +190,7 @@ pub fn Outbox.record(edit self, reading: Reading) -> Reading? fails BadTime {
     if @first_unfinished > 0 { @first_unfinished -= 1 }
     if @sweep_position > 0 { @sweep_position -= 1 }
     if was_all_unsent { return entry.reading }
-    if entry.last_sent - entry.first_sent < @settings.outage {
+    if schedule.is_cut_short(entry, @settings) {
       @cut_short = @cut_short.checked_add(1) else cut_short_too_often()
     }
   }

@@ -220,3 +220,13 @@ test "the usual margin covers the flat crest of a wave" {
   expect outbox.entries().map(entry => Int(entry.is_sudden))
     == [0, 1, 1, 1, 1, 1, 1, 1, 1, 1, 1, 1, 0]
 }
+
+test "the order of saves holds when their numbers go round" {
+  var outbox = Outbox(usual), first = List.filled(store_size(200), u8(0)), second = copy first
+  outbox.save_number = u64.max_value() - 1
+  _ = outbox.save(edit first)
+  outbox = Outbox.restore(first, second, usual).outbox
+  _ = outbox.save(edit second)
+  expect Outbox.restore(first, second, usual).store == :second
+  expect Outbox.restore(second, first, usual).store == :first
+}

@@ -1,6 +1,8 @@
 // Carries an outbox through a power cut, and a change of settings.
 part of outbox
 
+// ## Saving
+
 pub data StoreTooSmall { needed: Int }
 
 pub StoreTooSmall is Shown {
@@ -29,5 +31,99 @@ internal fn Outbox.state(self) -> State {
     margin_left: @margin_left,
     sweep_position: @sweep_position,
     cut_short: @cut_short,
+  }
+}
+
+// ## Restoring
+
+// A gauge saves to two stores by turns, so that a power cut can only spoil one.
+pub type Store = first | second
+
+pub fn Store.other(self) -> Store {
+  match self {
+    :first => :second
+    :second => :first
+  }
+}
+
+pub data Restored {
+  outbox: Outbox,
+
+  // The store that had the image. The next save has to go to the other.
+  store: Store,
+
+  // The readings that were never sent, and that the new ring has no room for, in the order
+  // recorded.
+  lost: List<Reading>,
+}
+
+pub data NoSoundImage {}
+
+pub NoSoundImage is Shown {
+  fn text(self) -> Text { "neither store has a sound image of an outbox" }
+}
+
+pub data IntervalChanged { saved: Seconds, wanted: Seconds }
+
+pub IntervalChanged is Shown {
+  fn text(self) -> Text {
+    "the saved outbox has a reading every {@saved} s, and not every {@wanted} s"
+  }
+}
+
+// Goes on from the sound image that was saved last. Any setting but `interval` may have changed.
+pub fn Outbox.restore(first: [u8], second: [u8], settings: Settings) -> Restored
+    fails RingTooShort | NoSoundImage | IntervalChanged {
+  check_capacity(settings)
+  (saved, store) = last_saved(first, second) else fail NoSoundImage {}
+  if saved.state.interval != settings.interval {
+    fail IntervalChanged { saved: saved.state.interval, wanted: settings.interval }
+  }
+
+  leaving = saved.entries[..leaving_count(saved, settings)]
+  lost = leaving.filter(entry => entry.sends == 0).map(entry => entry.reading)
+  Restored { outbox: resume(saved, settings), store, lost }
+}
+
+fn last_saved(first: [u8], second: [u8]) -> (Image, Store)? {
+  in_first = image.load(first) else return (try image.load(second), :second)
+  in_second = image.load(second) else return (in_first, :first)
+  if in_second.is_after(in_first) { (in_second, :second) } else { (in_first, :first) }
+}
+
+// How many of the oldest readings the new ring has no room for.
+fn leaving_count(saved: Image, settings: Settings) -> Size {
+  max(saved.entries.size - settings.capacity, 0)
+}
+
+fn resume(saved: Image, settings: Settings) -> Outbox {
+  state = saved.state
+  leaving = leaving_count(saved, settings)
+  cut_short = saved.entries[..leaving].count(entry => schedule.is_cut_short(entry, settings))
+
+  // With the same settings, marking again could find a change between two readings that only became
+  // neighbors when one between them was overwritten.
+  var kept = copy saved.entries[leaving..], margin_left = state.margin_left
+  if state.sudden_change != settings.sudden_change
+      or state.sudden_margin != settings.sudden_margin {
+    margin_left = max(margin_left, marks.add(edit kept, settings))
+  }
+
+  var ring = Ring(settings.capacity), unsent: Size = 0, latest_time: Time = 0
+  for entry in kept {
+    _ = ring.push(entry)
+    if entry.sends == 0 { unsent += 1 }
+    latest_time = max(latest_time, entry.reading.time)
+  }
+
+  Outbox {
+    settings,
+    ring,
+    unsent,
+    cut_short: state.cut_short + u64(cut_short),
+    latest_time,
+    margin_left,
+    sweep_position: max(state.sweep_position - leaving, 0),
+    save_number: saved.number,
   }
 }

@@ -55,6 +55,11 @@ pub spec fn is_finished(entry: Entry, settings: Settings) -> Bool {
     and entry.sends > planned_repeats(entry, settings)
 }
 
+// Whether a reading has been sent, but one outage could have taken all of its transmissions.
+pub fn is_cut_short(entry: Entry, settings: Settings) -> Bool {
+  entry.sends > 0 and Int(entry.last_sent) - entry.first_sent < settings.outage
+}
+
 pub fn need(entry: Entry, now: Time, settings: Settings) -> Need {
   spec is_due = result is :urgent | :due
 

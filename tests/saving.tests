@@ -1,5 +1,8 @@
 // Tries rules 8 to 15 of NOTES.md, on an outbox that's saved and restored.
-import tidegauge { Level, Outbox, Reading, Settings, StoreTooSmall, Time }
+import tidegauge {
+  Damaged, IntervalChanged, Level, NoSoundImage, Outbox, Reading, Receiver, RingTooShort, Settings,
+  Span, StoreTooSmall, Time,
+}
 
 const usual = Settings { interval: 60, capacity: 360, sudden_change: 50, slot_period: 300 }
 const small_ring = Settings { ..usual, capacity: 8, outage: 120, slot_period: 60 }
@@ -48,4 +51,206 @@ test "saving changes nothing that's sent" {
     _ = image_of(edit outbox)
     expect transmit(edit outbox, now, 18) == transmit(edit unsaved, now, 18)
   }
+}
+
+// Saves, and goes on with the restored outbox, which has to have room for every unsent reading.
+fn restart(edit outbox: Outbox, settings: Settings) {
+  restored = Outbox.restore(image_of(edit outbox), [], settings)
+  expect restored.store == :first and restored.lost.is_empty()
+  outbox = restored.outbox
+}
+
+fn times(outbox: Outbox) -> List<Time> { outbox.entries().map(entry => entry.reading.time) }
+
+fn sudden_times(outbox: Outbox) -> List<Time> {
+  outbox.entries().filter(entry => entry.is_sudden).map(entry => entry.reading.time)
+}
+
+fn times_in(message: [u8]) -> List<Time> {
+  tidegauge.decode(message).readings.map(reading => reading.time)
+}
+
+fn level_at(time: Time) -> Level {
+  if time < 18_000 { 2000 } else { 2400 }
+}
+
+// ## The same settings
+
+test "an empty outbox is restored empty" {
+  var outbox = Outbox(usual)
+  restart(edit outbox, usual)
+  expect outbox.entries().is_empty()
+  expect transmit(edit outbox, 0).is_empty()
+}
+
+test "a restart after every call changes no message, so an outage still loses nothing" {
+  set_time_limit(120s)
+  var outbox = Outbox(usual), unsaved = Outbox(usual), receiver = Receiver(60)
+  for now in Time(0)..60_000 by 60 {
+    keep(edit unsaved, now, level_at(now))
+    keep(edit outbox, now, level_at(now))
+    restart(edit outbox, usual)
+    if now % 300 != 0 { continue }
+
+    message = transmit(edit outbox, now)
+    restart(edit outbox, usual)
+    expect message == transmit(edit unsaved, now)
+    if not (18_000 <= now < 25_200) { receiver.receive(message) }
+  }
+
+  expect outbox.cut_short == 0
+  expect receiver.gaps(Span { first: 0, last: 54_000 }).is_empty()
+}
+
+test "the same settings add no mark, though two readings have become neighbors" {
+  settings = Settings { ..small_ring, capacity: 3, sudden_margin: 1 }
+  var outbox = Outbox(settings)
+  keep(edit outbox, 60)
+  keep(edit outbox, 0)
+  keep(edit outbox, 120, level: 300)
+  _ = transmit(edit outbox, 120)
+  keep(edit outbox, 180, level: 300)
+  expect sudden_times(outbox) == [120]
+
+  restart(edit outbox, settings)
+  expect sudden_times(outbox) == [120]
+}
+
+// ## Two stores
+
+test "the last whole save is restored, whatever the times of its readings" {
+  var outbox = Outbox(small_ring), first = erased(small_ring), second = erased(small_ring)
+  keep(edit outbox, 600, level: 100)
+  _ = outbox.save(edit first)
+  keep(edit outbox, 660, level: 101)
+  _ = outbox.save(edit second)
+  var restored = Outbox.restore(first, second, small_ring)
+  expect restored.store == :second and times(restored.outbox) == [600, 660]
+
+  before = first
+  keep(edit restored.outbox, 60, level: 102)
+  size = restored.outbox.save(edit first)
+  for written in 0..=size {
+    torn = first[..written] + before[written..]
+    restored = Outbox.restore(torn, second, small_ring)
+    if torn == first {
+      expect restored.store == :first and times(restored.outbox) == [600, 660, 60]
+    } else {
+      expect restored.store == :second and times(restored.outbox) == [600, 660]
+    }
+  }
+}
+
+test "a store that's empty, erased, damaged or holds a message has no sound image" {
+  var outbox = Outbox(usual)
+  for time in Time(0)..6000 by 60 { keep(edit outbox, time) }
+  message = transmit(edit outbox, 6000, slot_size: 340)
+  for store in [List<u8>(), List.filled(8768, u8(0)), erased(usual), message] {
+    expect Outbox.restore(store, store, usual) fails NoSoundImage {}
+  }
+
+  var image = image_of(edit outbox)
+  for bit in 0..8 * image.size {
+    image[bit / 8] ^= u8(1 << (bit % 8))
+    expect Outbox.restore(image, image, usual) fails NoSoundImage {}
+    image[bit / 8] ^= u8(1 << (bit % 8))
+  }
+}
+
+test "the first store wins a tie, and a receiver refuses an image" {
+  var outbox = Outbox(usual), receiver = Receiver(60)
+  keep(edit outbox, 600)
+  image = image_of(edit outbox)
+  expect Outbox.restore(image, image, usual).store == :first
+  expect Outbox.restore([], image, usual).store == :second
+  expect receiver.receive(image) fails Damaged.bad_checksum
+}
+
+// ## Other settings
+
+test "a ring that's too short is refused, and then another interval" {
+  var outbox = Outbox(usual)
+  image = image_of(edit outbox)
+  expect Outbox.restore(image, [], Settings { ..usual, interval: 120 }) fails IntervalChanged {
+    saved: 60,
+    wanted: 120,
+  }
+
+  expect Outbox.restore(image, [], Settings { ..usual, capacity: 124 }) fails RingTooShort {
+    min_capacity: 125,
+  }
+
+  expect Outbox.restore(image, [], Settings {
+    ..usual,
+    interval: 120,
+    capacity: 62,
+  }) fails RingTooShort { min_capacity: 63 }
+
+  expect Outbox.restore([], [], Settings { ..usual, capacity: 124 }) fails RingTooShort {
+    min_capacity: 125,
+  }
+}
+
+test "an older image isn't tried when the last has another interval" {
+  var older = Outbox(usual), newer = Outbox(Settings { ..usual, interval: 120 })
+  _ = image_of(edit newer)
+  first = image_of(edit older)
+  second = image_of(edit newer)
+  expect Outbox.restore(first, second, usual) fails IntervalChanged { saved: 120, wanted: 60 }
+}
+
+// Runs a ring of 125 in tight slots, and lengthens it after the slot at this time. Returns
+// `cut_short` before that, after it and at the end.
+fn counts_if_lengthened_at(time: Time?) -> List<u64> {
+  var outbox = Outbox(Settings { ..usual, capacity: 125 }), counts = List<u64>()
+  for now in Time(0)..60_000 by 60 {
+    keep(edit outbox, now, level_at(now))
+    if now % 300 == 0 { _ = transmit(edit outbox, now, slot_size: 26) }
+    if now != time { continue }
+    counts.push(outbox.cut_short)
+    restart(edit outbox, usual)
+    counts.push(outbox.cut_short)
+  }
+
+  counts + [outbox.cut_short]
+}
+
+test counts_if_lengthened_at {
+  18_000 => [0, 0, 0]
+  25_200 => [20, 20, 20]
+  none   => [21]
+}
+
+test "a shorter ring hands back its oldest readings, or counts them by the new outage" {
+  var outbox = Outbox(small_ring)
+  keep(edit outbox, 0, level: 100)
+  _ = transmit(edit outbox, 0)
+  keep(edit outbox, 60, level: 101)
+  _ = transmit(edit outbox, 120)
+  for minute in 2..=6 { keep(edit outbox, Time(60 * minute), Level(100 + minute)) }
+  image = image_of(edit outbox)
+
+  var restored = Outbox.restore(image, [], Settings { ..small_ring, capacity: 3 })
+  expect restored.lost == [Reading { time: 120, level: 102 }, Reading { time: 180, level: 103 }]
+  expect restored.outbox.cut_short == 1
+  expect times_in(transmit(edit restored.outbox, 360)) == [240, 300, 360]
+
+  restored = Outbox.restore(image, [], Settings { ..small_ring, capacity: 4, outage: 180 })
+  expect restored.lost == [Reading { time: 120, level: 102 }]
+  expect restored.outbox.cut_short == 2
+}
+
+test "a new sudden_change adds marks and a margin, and takes none away" {
+  settings = Settings { ..small_ring, sudden_margin: 2 }
+  var outbox = Outbox(settings)
+  for time in [Time(0), 60, 120] { keep(edit outbox, time) }
+  keep(edit outbox, 180, level: 130)
+  expect sudden_times(outbox).is_empty()
+
+  restart(edit outbox, Settings { ..settings, sudden_change: 30 })
+  expect sudden_times(outbox) == [60, 120, 180]
+
+  restart(edit outbox, settings)
+  for time in [Time(240), 300] { keep(edit outbox, time, level: 130) }
+  expect sudden_times(outbox) == [60, 120, 180, 240]
 }
