@@ -154,7 +154,7 @@ pub fn Outbox.record(edit self, reading: Reading) -> Reading? fails BadTime {
   // A sudden change also takes in this reading, and the next ones up to the margin.
   claim if succeeds {
     @ring.at(@ring.size - 1).is_sudden == (is_change or old @margin_left > 0)
-      and @margin_left == if is_change { margin - 1 } else { max(old @margin_left - 1, 0) }
+      and @margin_left == max(old @margin_left - 1, if is_change { margin - 1 } else { 0 })
   }
 
   // No unsent reading is lost silently.
@@ -232,7 +232,7 @@ fn Outbox.mark_sudden_changes(edit self, reading: Reading) {
   spec is_change = any neighbor in 0..old @ring.size { (old self).is_change(neighbor, reading) }
 
   claim @unsent == old @unsent and @ring.size == old @ring.size
-  claim @margin_left == if is_change { @settings.sudden_margin } else { old @margin_left }
+  claim @margin_left == max(old @margin_left, if is_change { @settings.sudden_margin } else { 0 })
   claim every position in 0..@ring.size {
     is_marked(
       (old @ring).at(position),
@@ -282,7 +282,9 @@ fn Outbox.mark_if_sudden(edit self, neighbor: Size, reading: Reading) {
   if not schedule.is_sudden(@ring.at(neighbor).reading, reading, @settings) { return }
   @mark_around(neighbor)
   @mark_around(@ring.size)
-  @margin_left = @settings.sudden_margin
+
+  // A longer margin may be left over from the settings that the outbox was saved with.
+  @margin_left = max(@margin_left, @settings.sudden_margin)
 }
 
 fn Outbox.mark_around(edit self, center: Size) {

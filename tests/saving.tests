@@ -254,3 +254,12 @@ test "a new sudden_change adds marks and a margin, and takes none away" {
   for time in [Time(240), 300] { keep(edit outbox, time, level: 130) }
   expect sudden_times(outbox) == [60, 120, 180, 240]
 }
+
+test "a further sudden change doesn't shorten a margin from before the restart" {
+  var outbox = Outbox(Settings { ..small_ring, sudden_margin: 4 })
+  keep(edit outbox, 0)
+  keep(edit outbox, 60, level: 200)
+  restart(edit outbox, Settings { ..small_ring, sudden_margin: 1 })
+  for time in Time(120)..=300 by 60 { keep(edit outbox, time, level: 300) }
+  expect sudden_times(outbox) == [0, 60, 120, 180, 240]
+}
