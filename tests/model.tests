@@ -5,13 +5,15 @@ import tidegauge { Outbox, Reading, Settings, Time }
 
 data Kept { reading: Reading, number: Int, sent_at: List<Int> = [] }
 
-// `sweep_from` is the time of the reading that the sweep stopped at, and `changes` has the number
-// of each reading at either end of a sudden change.
+// A reading at either end of a sudden change, with the margin that was set when it was found.
+data End { number: Int, margin: Int }
+
+// `sweep_from` is the time of the reading that the sweep stopped at.
 type Model {
   settings: Settings,
   kept: List<Kept> = [],
   sweep_from: Time? = none,
-  changes: List<Int> = [],
+  changes: List<End> = [],
   cut_short: Int = 0,
 }
 
@@ -22,11 +24,16 @@ fn Model.record(edit self, reading: Reading) -> Reading? {
   for neighbor in by_time[..place].last_items(1) + by_time[place..].first_items(1) {
     intervals = (Int(reading.time) - neighbor.reading.time).abs() / @settings.interval
     change = (Int(reading.level) - neighbor.reading.level).abs()
-    if change / intervals >= @settings.sudden_change { @changes.extend([neighbor.number, number]) }
+    if change / intervals < @settings.sudden_change { continue }
+    margin = @settings.sudden_margin
+    @changes.extend([End { number: neighbor.number, margin }, End { number, margin }])
   }
 
   @kept.push(Kept { reading, number })
-  if @kept.size <= @settings.capacity { return none }
+  if @kept.size > @settings.capacity { @drop_oldest() } else { none }
+}
+
+fn Model.drop_oldest(edit self) -> Reading? {
   oldest = @kept.remove(0)
   if @sweep_from == oldest.reading.time { @sweep_from = none }
   first = oldest.sent_at.min() else return oldest.reading
@@ -35,8 +42,30 @@ fn Model.record(edit self, reading: Reading) -> Reading? {
   none
 }
 
+// The model has no image. A restart only changes its settings, and returns the readings that it
+// lost.
+fn Model.restart(edit self, settings: Settings) -> List<Reading> {
+  is_marked_again = settings.sudden_change != @settings.sudden_change
+    or settings.sudden_margin != @settings.sudden_margin
+  @settings = settings
+  var lost = List<Reading>()
+  while @kept.size > settings.capacity {
+    if @drop_oldest() is some(reading) { lost.push(reading) }
+  }
+
+  if is_marked_again {
+    var fresh = Model { settings }
+    for kept in @kept { _ = fresh.record(kept.reading) }
+    for end in fresh.changes {
+      @changes.push(End { ..end, number: @kept[0].number + end.number })
+    }
+  }
+
+  lost
+}
+
 fn Model.is_sudden(self, kept: Kept) -> Bool {
-  @changes.any(end => (kept.number - end).abs() < @settings.sudden_margin)
+  @changes.any(end => (kept.number - end.number).abs() < end.margin)
 }
 
 type Turn = unsent | sudden | planned | owed | spare
@@ -108,28 +137,46 @@ fn zigzag(n: Int) -> Int {
 
 fn varint_size(n: Int) -> Int { n.to_radix(2).size.ceil_div(7) }
 
-test "the outbox sends what the plain version does, even with a bad clock and sensor" (seed: u64) {
-  var rng = random.new(seed)
+fn any_settings(edit rng: random.Rng, interval: Int) -> Settings {
   capacity = rng.between(1, 40)
-  interval = [2, 60, 360][rng.below(3)]
-  settings = Settings {
+  Settings {
     interval: u32(interval),
     capacity,
-    sudden_change: 50,
+    sudden_change: [u32(50), 50, 30, 70][rng.below(4)],
     outage: u32(rng.between(1, capacity * interval - 1)),
     slot_period: 1,  // This allows the most rings. The slots below come at random.
     repeats: [1, 1, 2, 3, 16][rng.below(5)],
     extra_repeats: [1, 2, 3, 16][rng.below(4)],
     sudden_margin: rng.between(1, 4),
   }
+}
 
+test "the outbox sends what the plain version does, even with a bad clock and sensor" (seed: u64) {
+  compare(seed, restart_chance: 0.0)
+}
+
+test "it does so through restarts, with the same settings or others" (seed: u64) {
+  compare(seed, restart_chance: 0.05)
+}
+
+fn compare(seed: u64, restart_chance: F64) {
+  var rng = random.new(seed)
+  interval = [2, 60, 360][rng.below(3)]
+  settings = any_settings(edit rng, interval)
   var outbox = Outbox(settings), model = Model { settings }, tick = 100_000, level = 0
   slot_chance = 0.05 + 0.6 * rng.float()
   largest_slot = rng.between(18, 60)
   for _ in 0..400 {
     if rng.chance(0.03) { tick += rng.between(-20, 20) }
     clock = (if rng.chance(0.01) { 10_000_000 } else { tick }) * interval
-    if rng.chance(slot_chance) {
+    if rng.chance(restart_chance) {
+      next = if rng.chance(0.5) { outbox.settings } else { any_settings(edit rng, interval) }
+      var store = List.filled(tidegauge.store_size(outbox.settings.capacity), u8(0))
+      _ = outbox.save(edit store)
+      restored = Outbox.restore(store, [], next)
+      expect restored.lost == model.restart(next)
+      outbox = restored.outbox
+    } else if rng.chance(slot_chance) {
       now = clock + rng.below(2)
       var slot = List.filled(rng.between(18, largest_slot), u8(0))
       size = outbox.fill(edit slot, Time(now))

@@ -1,7 +1,8 @@
 // Tries rules 8 to 15 of NOTES.md, on an outbox that's saved and restored.
+import random
 import tidegauge {
   Damaged, IntervalChanged, Level, NoSoundImage, Outbox, Reading, Receiver, RingTooShort, Settings,
-  Span, StoreTooSmall, Time,
+  Span, Store, StoreTooSmall, Time,
 }
 
 const usual = Settings { interval: 60, capacity: 360, sudden_change: 50, slot_period: 300 }
@@ -139,6 +140,53 @@ test "the last whole save is restored, whatever the times of its readings" {
       expect restored.store == :second and times(restored.outbox) == [600, 660]
     }
   }
+}
+
+// The power often fails again in the first save after a restart, so a store can hold the remains of
+// several images, some with the same number.
+test "through many power cuts, a gauge goes on as it would have from its last whole save" (
+  seed: u64,
+) {
+  var rng = random.new(seed), outbox = Outbox(small_ring)
+  var stores = [erased(small_ring), erased(small_ring)], last_store = Store.first
+  _ = outbox.save(edit stores[0])
+
+  // These two are only ever copied, and never restored.
+  var twin = copy outbox, last_saved = copy outbox
+  for now in Time(0)..6000 by 60 {
+    reading = Reading { time: now + Time(60 * rng.below(4)), level: Level(rng.below(60)) }
+    expect try_record(edit outbox, reading) == try_record(edit twin, reading)
+    if rng.chance(0.3) {
+      expect transmit(edit outbox, now, 18) == transmit(edit twin, now, 18)
+    }
+
+    if rng.chance(0.3) { continue }
+
+    image = image_of(edit outbox)
+    expect image == image_of(edit twin)
+    is_cut = rng.chance(0.4)
+    written = if is_cut and rng.chance(0.7) { rng.below(image.size) } else { image.size }
+    edit store = stores[Int(last_store.other())]
+    store[..written].copy_from(image[..written])
+    if store.starts_with(image) {
+      last_store = last_store.other()
+      last_saved = twin
+    }
+
+    if not is_cut { continue }
+    restored = Outbox.restore(stores[0], stores[1], small_ring)
+    expect restored.store == last_store and restored.lost.is_empty()
+    outbox = restored.outbox
+    twin = last_saved
+    expect outbox.entries() == twin.entries()
+    expect outbox.unsent == twin.unsent and outbox.cut_short == twin.cut_short
+  }
+}
+
+// Returns whether the reading was accepted, and any that was handed back.
+fn try_record(edit outbox: Outbox, reading: Reading) -> (Bool, Reading?) {
+  lost = outbox.record(reading) catch :already_recorded { return (false, none) }
+  (true, lost)
 }
 
 test "a store that's empty, erased, damaged or holds a message has no sound image" {
