@@ -1,4 +1,5 @@
 // Times both ends of the link on ten years of readings, taken each minute and sent every five.
+// Then times saving and restoring a full ring.
 import tidegauge { Level, Outbox, Reading, Receiver, Settings, Time }
 
 const minutes = 10 * 365 * 24 * 60
@@ -7,6 +8,8 @@ fn main() {
   time_link(capacity: 360, slot_size: 32)
   time_link(capacity: 1440, slot_size: 340)
   time_link(capacity: 365 * 1440, slot_size: 340)
+  time_restart(capacity: 360)
+  time_restart(capacity: 365 * 1440)
 }
 
 // A tide, with a step in it every few days.
@@ -40,4 +43,22 @@ fn time_link(capacity: tidegauge.Capacity, slot_size: Size) {
   Console.print("a ring of {capacity}, and slots of {slot_size} bytes:")
   Console.print("  sent in {sent - started}, and received in {received - sent}")
   Console.print("  listed and checked in {Clock.monotonic() - received}")
+}
+
+fn time_restart(capacity: tidegauge.Capacity) {
+  settings = Settings { interval: 60, capacity, sudden_change: 50, slot_period: 300 }
+  var outbox = Outbox(settings), store = List.filled(tidegauge.store_size(capacity), u8(255))
+  for minute in 0..capacity {
+    _ = outbox.record(Reading { time: Time(minute * 60), level: level_at(minute) })
+  }
+
+  started = Clock.monotonic()
+  _ = outbox.save(edit store)
+  Console.print("a ring of {capacity} was saved in {Clock.monotonic() - started}:")
+  for sudden_change in [u32(50), 5] {
+    saved = Clock.monotonic()
+    restored = Outbox.restore(store, store, Settings { ..settings, sudden_change })
+    if restored.outbox.unsent != capacity { panic("a reading is missing") }
+    Console.print("  restored with sudden_change {sudden_change} in {Clock.monotonic() - saved}")
+  }
 }

@@ -1,4 +1,5 @@
 // Tries rules 8 to 15 of NOTES.md, on an outbox that's saved and restored.
+import crc
 import random
 import tidegauge {
   Damaged, IntervalChanged, Level, NoSoundImage, Outbox, Reading, Receiver, RingTooShort, Settings,
@@ -310,4 +311,18 @@ test "a further sudden change doesn't shorten a margin from before the restart" 
   restart(edit outbox, Settings { ..small_ring, sudden_margin: 1 })
   for time in Time(120)..=300 by 60 { keep(edit outbox, time, level: 300) }
   expect sudden_times(outbox) == [0, 60, 120, 180, 240]
+}
+
+// Searching the ring, or marking the whole margin, for each reading would run out of time.
+test "a long ring is marked again promptly, with a stray time and the widest margin" {
+  settings = Settings { ..usual, capacity: 100_000 }
+  var outbox = Outbox(settings)
+  for minute in 0..100_000 { keep(edit outbox, Time(60 * minute), Level(minute % 2)) }
+  var image = image_of(edit outbox)
+
+  // The stray time is put in the image, since recording the others after it would be slow.
+  image.store_le32(66, 4_000_000_020)
+  image.store_le64(image.size - 16, crc.crc64(0, image[..image.size - 16]))
+  wider = Settings { ..settings, sudden_change: 1, sudden_margin: 1 << 56 }
+  expect sudden_times(Outbox.restore(image, [], wider).outbox).size == 100_000
 }
