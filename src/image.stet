@@ -26,6 +26,7 @@ must not panic
 import crc
 import ./reading { Reading, Seconds }
 import ./ring { Entry, Ring }
+import ./schedule
 import ./settings { LevelChange, Margin }
 
 const format_name = "tidering".bytes.load_le64(0)
@@ -107,6 +108,11 @@ fn write_entry(entry: Entry, position: Size, edit store: [u8]) {
 
 // Returns the image at the start of the store, if it's sound.
 pub fn load(store: [u8]) -> Image? {
+  claim terminates
+  claim if result is some(found) {
+    is_lawful(found.state, found.entries) and has_counts_left(found.state, found.entries)
+  }
+
   count = try whole_count(store)
   state = try read_state(store)
   var entries = List<Entry>()
@@ -159,8 +165,32 @@ fn read_entry(store: [u8], position: Size) -> Entry? {
 
 // ## The outbox's rules
 
+// Whether an outbox may be in this state.
+pub spec fn is_lawful(state: State, entries: [Entry]) -> Bool {
+  (state.sweep_position == 0 or state.sweep_position < entries.size)
+    and (every entry in entries {
+      entry.reading.time % state.interval == 0
+        and entry.first_sent <= entry.last_sent
+        and (entry.sends > 1 or entry.first_sent == entry.last_sent)
+    })
+    and (every later in 0..entries.size {
+      every earlier in 0..later {
+        entries[earlier].reading.time != entries[later].reading.time
+          and (entries[earlier].sends > 0 or entries[later].sends == 0)
+      }
+    })
+    and schedule.are_marked(entries, state.interval, state.sudden_change)
+}
+
+pub spec fn has_counts_left(state: State, entries: [Entry]) -> Bool {
+  state.cut_short + entries.size <= u64.max_value()
+    and every entry in entries { entry.sends < u32.max_value() }
+}
+
 // A checksum only catches accidents, so this tests all that an outbox takes for granted.
 fn follows_rules(state: State, entries: [Entry]) -> Bool {
+  claim result == (is_lawful(state, entries) and has_counts_left(state, entries))
+
   if state.sweep_position > 0 and state.sweep_position >= entries.size { return false }
 
   // Any of the readings may yet be cut short, and the count mustn't wrap.
@@ -168,6 +198,16 @@ fn follows_rules(state: State, entries: [Entry]) -> Bool {
 
   var positions = Map<Int, Size>(), has_unsent = false
   for position, entry in entries {
+    invariant every time, at in positions { at < position and entries[at].reading.time == time }
+    invariant every at in 0..position {
+      is_possible(entries[at], state) and positions.get(entries[at].reading.time) == at
+    }
+
+    invariant has_unsent == (position > 0 and entries[position - 1].sends == 0)
+    invariant every later in 0..position {
+      every earlier in 0..later { entries[earlier].sends > 0 or entries[later].sends == 0 }
+    }
+
     if not is_possible(entry, state) or (has_unsent and entry.sends > 0) { return false }
     if positions.put(entry.reading.time, position) is not none { return false }
     has_unsent = entry.sends == 0

@@ -2,6 +2,7 @@
 
 part saving
 
+import sorted
 import ./image { Image, State }
 import ./marks
 import ./message { Writer, min_slot_size }
@@ -53,6 +54,10 @@ pub type Outbox {
   }
   claim every position in 0..@ring.size {
     @ring.at(position).first_sent <= @ring.at(position).last_sent
+  }
+  // It takes two transmissions to span any time.
+  claim every position in 0..@ring.size {
+    @ring.at(position).sends > 1 or @ring.at(position).first_sent == @ring.at(position).last_sent
   }
   // No sudden change in one interval goes unmarked, whatever order its readings came in.
   claim every from in 0..@ring.size {

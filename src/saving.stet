@@ -10,11 +10,22 @@ pub StoreTooSmall is Shown {
 }
 
 // Returns how many bytes `save` needs for a ring of this capacity, however full it is.
-pub fn store_size(capacity: Capacity) -> Int { image.size_for(capacity) }
+pub fn store_size(capacity: Capacity) -> Int {
+  claim result <= 24 * capacity + 128
+
+  image.size_for(capacity)
+}
 
 // Writes an image of the outbox at the start of these bytes, and returns its size. All that changes
 // in the outbox is its count of saves, which tells `restore` which image is the last.
 pub fn Outbox.save(edit self, edit store: [u8]) -> Size fails StoreTooSmall {
+  claim fails == (store.size < store_size(@settings.capacity))
+  claim if fails { identical(self, old self) and store == old store }
+  claim identical(self, Outbox { ..old self, save_number: @save_number })
+  claim never allocates
+  claim never panics
+  claim terminates
+
   // Less room would work while the gauge was being tried out, and fail once its ring had filled.
   needed = store_size(@settings.capacity)
   if store.size < needed { fail StoreTooSmall { needed } }
@@ -74,6 +85,10 @@ pub IntervalChanged is Shown {
 // Goes on from the sound image that was saved last. Any setting but `interval` may have changed.
 pub fn Outbox.restore(first: [u8], second: [u8], settings: Settings) -> Restored
     fails RingTooShort | NoSoundImage | IntervalChanged {
+  // A SortedMap panics at 2^48 keys, but there are only 2^32 times to put in it.
+  claim never panics except [sorted.SortedMap.count_one_more]
+  claim terminates
+
   check_capacity(settings)
   (saved, store) = last_saved(first, second) else fail NoSoundImage {}
   if saved.state.interval != settings.interval {
@@ -97,6 +112,10 @@ fn leaving_count(saved: Image, settings: Settings) -> Size {
 }
 
 fn resume(saved: Image, settings: Settings) -> Outbox {
+  proved require image.is_lawful(saved.state, saved.entries)
+  proved require image.has_counts_left(saved.state, saved.entries)
+  proved require saved.state.interval == settings.interval
+
   state = saved.state
   leaving = leaving_count(saved, settings)
   cut_short = saved.entries[..leaving].count(entry => schedule.is_cut_short(entry, settings))
@@ -110,7 +129,14 @@ fn resume(saved: Image, settings: Settings) -> Outbox {
   }
 
   var ring = Ring(settings.capacity), unsent: Size = 0, latest_time: Time = 0
-  for entry in kept {
+  for done, entry in kept {
+    invariant ring.size == done and ring.capacity() == settings.capacity and unsent <= done
+    invariant every position in 0..done {
+      ring.at(position) == kept[position]
+        and kept[position].reading.time <= latest_time
+        and (kept[position].sends == 0) == (position >= done - unsent)
+    }
+
     _ = ring.push(entry)
     if entry.sends == 0 { unsent += 1 }
     latest_time = max(latest_time, entry.reading.time)

@@ -38,6 +38,18 @@ pub fn is_sudden(before: Reading, after: Reading, settings: Settings) -> Bool {
   change * settings.interval >= elapsed * settings.sudden_change
 }
 
+// Whether both ends of every sudden change in one interval are marked.
+pub spec fn are_marked(entries: [Entry], interval: Int, sudden_change: Int) -> Bool {
+  every from in entries {
+    every to in entries {
+      if to.reading.time == from.reading.time + interval
+          and (Int(to.reading.level) - from.reading.level).abs() >= sudden_change {
+        from.is_sudden and to.is_sudden
+      }
+    }
+  }
+}
+
 pub spec fn planned_repeats(entry: Entry, settings: Settings) -> Int {
   settings.repeats + if entry.is_sudden { settings.extra_repeats } else { 0 }
 }
