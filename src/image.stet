@@ -61,11 +61,64 @@ pub fn size_for(count: Size) -> Int { entry_offset(count) + trailer_size }
 
 fn entry_offset(position: Size) -> Int { entries_offset + entry_size * position }
 
+// ## The format, for the proofs
+
+// Whether the store starts with the image of this state and these readings.
+pub spec fn has_image(store: [u8], number: u64, state: State, entries: [Entry]) -> Bool {
+  is_whole(store, entries.size)
+    and store.load_le64(number_offset) == number
+    and has_state(store, state)
+    and every position, entry in entries { has_entry(store, position, entry) }
+}
+
+// Whether the store starts with all of an undamaged image that has this many readings.
+pub spec fn is_whole(store: [u8], count: Int) -> Bool {
+  end = entries_offset + entry_size * count
+  count >= 0
+    and end + trailer_size <= store.size
+    and has_heading(store, store.load_le64(end + 8), count)
+    and store.load_le64(end) == crc.crc64_of(0, store[..end])
+}
+
+spec fn has_heading(store: [u8], number: u64, count: Int) -> Bool {
+  state_offset <= store.size
+    and store.load_le64(0) == format_name
+    and store[zero_offset] == 0
+    and store[version_offset] == format_version
+    and store.load_le64(number_offset) == number
+    and store.load_le64(count_offset) == count
+}
+
+spec fn has_state(store: [u8], state: State) -> Bool {
+  entries_offset <= store.size
+    and store.load_le32(state_offset) == state.interval
+    and store.load_le32(state_offset + 4) == state.sudden_change
+    and store.load_le64(state_offset + 8) == state.sudden_margin
+    and store.load_le64(state_offset + 16) == state.margin_left
+    and store.load_le64(state_offset + 24) == state.sweep_position
+    and store.load_le64(state_offset + 32) == state.cut_short
+}
+
+spec fn has_entry(store: [u8], position: Int, entry: Entry) -> Bool {
+  at = entries_offset + entry_size * position
+  position >= 0
+    and at + entry_size <= store.size
+    and store.load_le32(at) == entry.reading.time
+    and i32.wrap(store.load_le32(at + 4)) == entry.reading.level
+    and store.load_le32(at + 8) == entry.sends
+    and store.load_le32(at + 12) == entry.first_sent
+    and store.load_le32(at + 16) == entry.last_sent
+    and store[at + 20] == Int(entry.is_sudden)
+}
+
 // ## Writing
 
 // Writes an image at the start of the store, and returns its size.
 pub fn write(number: u64, state: State, ring: Ring, edit store: [u8]) -> Size {
   require size_for(ring.size) <= store.size
+
+  claim result == size_for(ring.size) and has_image(store, number, state, ring.list())
+  claim every at in result..store.size { store[at] == (old store)[at] }
 
   store.store_le64(0, format_name)
   store[zero_offset] = 0
@@ -73,7 +126,13 @@ pub fn write(number: u64, state: State, ring: Ring, edit store: [u8]) -> Size {
   store.store_le64(number_offset, number)
   store.store_le64(count_offset, u64(ring.size))
   write_state(state, edit store)
-  for position in 0..ring.size { write_entry(ring.at(position), position, edit store) }
+  for position in 0..ring.size {
+    invariant has_heading(store, number, ring.size) and has_state(store, state)
+    invariant every done in 0..position { has_entry(store, done, ring.at(done)) }
+    invariant every at in entry_offset(ring.size)..store.size { store[at] == (old store)[at] }
+
+    write_entry(ring.at(position), position, edit store)
+  }
 
   end = entry_offset(ring.size)
   store.store_le64(end, crc.crc64(0, store[..end]))
@@ -106,18 +165,36 @@ fn write_entry(entry: Entry, position: Size, edit store: [u8]) {
 
 // ## Reading
 
+pub spec fn is_sound(store: [u8], saved: Image) -> Bool {
+  has_image(store, saved.number, saved.state, saved.entries)
+    and is_lawful(saved.state, saved.entries)
+    and has_counts_left(saved.state, saved.entries)
+}
+
 // Returns the image at the start of the store, if it's sound.
 pub fn load(store: [u8]) -> Image? {
   claim terminates
-  claim if result is some(found) {
-    is_lawful(found.state, found.entries) and has_counts_left(found.state, found.entries)
+  claim if result is some(found) { is_sound(store, found) }
+
+  // Whatever was written reads back exactly, whatever comes after it.
+  claim every saved: Image {
+    if is_sound(store, saved) { result == saved }
   }
 
   count = try whole_count(store)
   state = try read_state(store)
   var entries = List<Entry>()
   entries.reserve(count)
-  for position in 0..count { entries.push(try read_entry(store, position)) }
+  for position in 0..count {
+    invariant entries.size == position
+    invariant every done, entry in entries { has_entry(store, done, entry) }
+
+    entries.push(try read_entry(store, position))
+  }
+
+  prove every saved: Image {
+    if is_sound(store, saved) { saved.state == state and saved.entries == entries }
+  }
 
   if not follows_rules(state, entries) { return none }
   Image { number: store.load_le64(number_offset), state, entries }
@@ -125,6 +202,8 @@ pub fn load(store: [u8]) -> Image? {
 
 // Returns how many readings the store's image has, if all of it is there and undamaged.
 fn whole_count(store: [u8]) -> Size? {
+  claim every count: Size { (result == count) == is_whole(store, count) }
+
   if store.size < size_for(0) or store.load_le64(0) != format_name { return none }
   if store[zero_offset] != 0 or store[version_offset] != format_version { return none }
   count = try Size.of(store.load_le64(count_offset))
@@ -151,6 +230,8 @@ fn read_state(store: [u8]) -> State? {
 
 fn read_entry(store: [u8], position: Size) -> Entry? {
   require entry_offset(position) + entry_size <= store.size
+
+  claim every entry: Entry { (result == entry) == has_entry(store, position, entry) }
 
   at = entry_offset(position)
   if store[at + 20] > 1 { return none }

@@ -78,14 +78,14 @@ test "an image that's cut short, or has any one byte changed, isn't sound" {
 }
 
 // Whether the usual image is sound once a byte is changed, and its checksum is made to match.
-fn is_sound_with(at: Size, byte: u8) -> Bool {
+fn is_accepted_with(at: Size, byte: u8) -> Bool {
   var bytes = written([sent, unsent])
   bytes[at] = byte
   bytes.store_le64(bytes.size - 16, crc.crc64(0, bytes[..bytes.size - 16]))
   load(bytes) is not none
 }
 
-test is_sound_with {
+test is_accepted_with {
   58, 9   => true   // Another `cut_short`.
   0, 'T'  => false  // Another format.
   8, 60   => false  // An interval, where a message has it.
@@ -104,19 +104,19 @@ test is_sound_with {
   107, 2  => false  // A mark is neither 0 nor 1.
 }
 
-fn is_sound(entries: [Entry], state: State = usual) -> Bool {
+fn is_accepted(entries: [Entry], state: State = usual) -> Bool {
   load(written(entries, state)) is not none
 }
 
 test "an undamaged image that would break the outbox's rules isn't sound" {
-  expect not is_sound([sent, sent])
-  expect not is_sound([sent, unsent, Entry { reading: Reading { time: 600, level: 5 } }])
-  expect not is_sound([sent, Entry { reading: Reading { time: 721, level: 100 } }])
-  expect not is_sound([unsent, sent])
-  expect not is_sound([Entry { ..sent, first_sent: 901 }, unsent])
-  expect not is_sound([Entry { ..sent, sends: 1 }, unsent])
-  expect not is_sound([Entry { ..sent, sends: u32.max_value() }, unsent])
-  expect not is_sound([sent, unsent], State { ..usual, cut_short: u64.max_value() - 1 })
+  expect not is_accepted([sent, sent])
+  expect not is_accepted([sent, unsent, Entry { reading: Reading { time: 600, level: 5 } }])
+  expect not is_accepted([sent, Entry { reading: Reading { time: 721, level: 100 } }])
+  expect not is_accepted([unsent, sent])
+  expect not is_accepted([Entry { ..sent, first_sent: 901 }, unsent])
+  expect not is_accepted([Entry { ..sent, sends: 1 }, unsent])
+  expect not is_accepted([Entry { ..sent, sends: u32.max_value() }, unsent])
+  expect not is_accepted([sent, unsent], State { ..usual, cut_short: u64.max_value() - 1 })
 }
 
 test "a sudden change has to be marked at both ends, in whichever order they were recorded" {
@@ -125,5 +125,5 @@ test "a sudden change has to be marked at both ends, in whichever order they wer
   reading = Reading { time: u32(each(540, 660)), level: i32(change - 2) }
   last = Entry { reading, is_sudden: each(false, true) }
   stray = Entry { reading: Reading { time: 6000, level: 0 } }
-  expect is_sound([first, stray, last]) == (change == 49 or (first.is_sudden and last.is_sudden))
+  expect is_accepted([first, stray, last]) == (change == 49 or (first.is_sudden and last.is_sudden))
 }

@@ -30,6 +30,13 @@ pub spec fn Ring.has(self, reading: Reading) -> Bool {
   any position in 0..@size { @at(position).reading == reading }
 }
 
+// The entries, from the oldest.
+pub spec fn Ring.list(self) -> [Entry] {
+  claim result.size == @size and every position in 0..@size { result[position] == @at(position) }
+
+  (@entries[@oldest..] + @entries[..@oldest])[..@size]
+}
+
 // The readings at the positions in `from..to`.
 pub spec fn Ring.readings(self, from: Int, to: Int) -> [Reading] {
   if 0 <= from < to <= @size { @readings(from, to - 1) + [@at(to - 1).reading] } else { [] }

@@ -22,6 +22,13 @@ pub fn Outbox.save(edit self, edit store: [u8]) -> Size fails StoreTooSmall {
   claim fails == (store.size < store_size(@settings.capacity))
   claim if fails { identical(self, old self) and store == old store }
   claim identical(self, Outbox { ..old self, save_number: @save_number })
+  claim if succeeds {
+    @save_number == old @save_number +% 1
+      and result == image.size_for(@ring.size)
+      and image.has_image(store, @save_number, @state(), @ring.list())
+      and every at in result..store.size { store[at] == (old store)[at] }
+  }
+
   claim never allocates
   claim never panics
   claim terminates
