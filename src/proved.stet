@@ -1,8 +1,10 @@
 // Rules that take many calls, and both ends of the link. Each is a claim on a function that makes
 // the real calls, in any way that the rule allows. The package's users can't import this.
 
+import ./image
+import ./marks
 import ./message
-import ./outbox { Outbox, RingTooShort, owed_turn }
+import ./outbox { Outbox, RingTooShort, Store, owed_turn }
 import ./reading { Reading, Seconds, Time }
 import ./receiver { Receiver }
 import ./ring { Entry, Ring }
@@ -261,4 +263,90 @@ pub fn leaves_accounted_for(take outbox: Outbox, followed: Reading, steps: [Step
   }
 
   none
+}
+
+// ## A restart loses nothing
+
+// Saves an outbox to one store, and restores it with the same settings. The outbox may be in any
+// state, and the store may have held anything.
+pub fn restarts_unchanged(
+  take outbox: Outbox,
+  turn: Store,
+  edit store: [u8],
+  other: [u8],
+) -> ProofOnly<Bool> {
+  require store.size >= image.size_for(outbox.settings.capacity)
+  require outbox.settings.capacity >= schedule.min_capacity(outbox.settings)
+  proved require image.has_counts_left(outbox.state(), outbox.ring.list())
+
+  // If the other store is sound, it has the image that the outbox was last saved as or restored
+  // from.
+  proved require if image.load(other) is some(before) { before.number == outbox.save_number }
+
+  // The new image is chosen, and has all that the outbox had.
+  claim succeeds and result
+
+  _ = outbox.save(edit store)
+  proof image.reads_back(store, outbox.save_number, outbox.state(), outbox.ring.list())
+  restored = match turn {
+    :first => Outbox.restore(store, other, outbox.settings)
+    :second => Outbox.restore(other, store, outbox.settings)
+  }
+
+  prove restored.store == turn
+  prove restored.lost.is_empty()
+  prove restored.outbox.ring.list() == outbox.ring.list()
+  prove restored.outbox.state() == outbox.state()
+  proof same_unsent(restored.outbox, outbox)
+  proof_only(
+    restored.store == turn
+      and restored.lost.is_empty()
+      and restored.outbox.settings == outbox.settings
+      and restored.outbox.ring.list() == outbox.ring.list()
+      and restored.outbox.unsent == outbox.unsent
+      and restored.outbox.cut_short == outbox.cut_short
+      and restored.outbox.state() == outbox.state()
+      and restored.outbox.save_number == outbox.save_number,
+  )
+}
+
+proof fn same_unsent(a: Outbox, b: Outbox) {
+  require a.ring.list() == b.ring.list()
+
+  claim a.unsent == b.unsent
+
+  position = a.ring.size - max(a.unsent, b.unsent)
+  prove if position < a.ring.size { a.ring.at(position) == b.ring.at(position) }
+}
+
+// Saves an outbox in any state, and restores it with any settings that `restore` allows.
+pub fn restarts_accounted_for(
+  take outbox: Outbox,
+  edit store: [u8],
+  settings: Settings,
+) -> ProofOnly<Bool> {
+  require store.size >= image.size_for(outbox.settings.capacity)
+  require settings.capacity >= schedule.min_capacity(settings)
+  require settings.interval == outbox.settings.interval
+  proved require image.has_counts_left(outbox.state(), outbox.ring.list())
+
+  // The newest readings are kept. Of the others, the unsent ones are handed back, and the count
+  // rises by one for each that's left, unless it was sent twice an outage apart.
+  claim succeeds and result
+
+  _ = outbox.save(edit store)
+  proof image.reads_back(store, outbox.save_number, outbox.state(), outbox.ring.list())
+  restored = Outbox.restore(store, [], settings)
+  spec saved = outbox.ring.list()
+  spec left = saved[..max(saved.size - settings.capacity, 0)]
+  proof_only(
+    marks.are_kept(saved[left.size..], restored.outbox.ring.list())
+      and (every entry in left { entry.sends > 0 or restored.lost.has(entry.reading) })
+      and restored.outbox.cut_short - outbox.cut_short
+        == left.count(entry => entry.sends > 0 and not spans(entry, settings.outage)),
+  )
+}
+
+spec fn spans(entry: Entry, outage: Seconds) -> Bool {
+  entry.sends >= 2 and entry.last_sent - entry.first_sent >= outage
 }

@@ -26,3 +26,13 @@ test "a reading is followed out of the ring, however often it was sent" {
   expect leaves_accounted_for(outbox, followed, fills) is none
   expect leaves_accounted_for(outbox, followed, fills + [overwrite]) == true
 }
+
+// And the claims on a restart would hold if no outbox met their conditions.
+test "an outbox in use can be restarted" {
+  settings = Settings { interval: 60, capacity: 8, sudden_change: 50, slot_period: 60, outage: 120 }
+  var outbox = Outbox(settings), store = [u8(255); 250], other = [u8(255); 250]
+  for time in Time(0)..300 by 60 { _ = outbox.record(Reading { time, level: 7 }) }
+  _ = outbox.save(edit other)
+  expect restarts_unchanged(outbox, each(Store.all), edit store, other) succeeds
+  expect restarts_accounted_for(outbox, edit store, Settings { ..settings, capacity: 3 }) succeeds
+}

@@ -92,6 +92,24 @@ pub IntervalChanged is Shown {
 // Goes on from the sound image that was saved last. Any setting but `interval` may have changed.
 pub fn Outbox.restore(first: [u8], second: [u8], settings: Settings) -> Restored
     fails RingTooShort | NoSoundImage | IntervalChanged {
+  claim if settings.capacity < schedule.min_capacity(settings) {
+    fails RingTooShort
+  } else if last_saved(first, second) is some((saved, store)) {
+    if saved.state.interval != settings.interval {
+      fails IntervalChanged
+    } else {
+      succeeds
+        and result.store == store
+        and result.outbox.resumes(saved, settings)
+        and result.lost
+          == saved.entries[..leaving_count(saved, settings)]
+            .filter(entry => entry.sends == 0)
+            .map(entry => entry.reading)
+    }
+  } else {
+    fails NoSoundImage
+  }
+
   // A SortedMap panics at 2^48 keys, but there are only 2^32 times to put in it.
   claim never panics except [sorted.SortedMap.count_one_more]
   claim terminates
@@ -105,6 +123,25 @@ pub fn Outbox.restore(first: [u8], second: [u8], settings: Settings) -> Restored
   leaving = saved.entries[..leaving_count(saved, settings)]
   lost = leaving.filter(entry => entry.sends == 0).map(entry => entry.reading)
   Restored { outbox: resume(saved, settings), store, lost }
+}
+
+// Whether this outbox has the newest of an image's readings that fit, and has counted the others.
+spec fn Outbox.resumes(self, saved: Image, settings: Settings) -> Bool {
+  state = saved.state
+  left = max(saved.entries.size - settings.capacity, 0)
+  cut_short = saved.entries[..left].count(
+    entry => entry.sends > 0 and entry.last_sent < entry.first_sent + settings.outage
+  )
+  @settings == settings
+    and @save_number == saved.number
+    and marks.are_kept(saved.entries[left..], @ring.list())
+    and @cut_short == state.cut_short + cut_short
+    and @sweep_position == max(state.sweep_position - left, 0)
+    and @margin_left >= state.margin_left
+    and if state.sudden_change == settings.sudden_change
+        and state.sudden_margin == settings.sudden_margin {
+          @ring.list() == saved.entries[left..] and @margin_left == state.margin_left
+        }
 }
 
 fn last_saved(first: [u8], second: [u8]) -> (Image, Store)? {
@@ -122,6 +159,8 @@ fn resume(saved: Image, settings: Settings) -> Outbox {
   proved require image.is_lawful(saved.state, saved.entries)
   proved require image.has_counts_left(saved.state, saved.entries)
   proved require saved.state.interval == settings.interval
+
+  claim result.resumes(saved, settings)
 
   state = saved.state
   leaving = leaving_count(saved, settings)
