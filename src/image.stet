@@ -23,7 +23,10 @@
 
 must not panic
 
+part proofs/image
+
 import crc
+import ./message
 import ./reading { Reading, Seconds }
 import ./ring { Entry, Ring }
 import ./schedule
@@ -198,18 +201,6 @@ pub fn load(store: [u8]) -> Image? {
 
   if not follows_rules(state, entries) { return none }
   Image { number: store.load_le64(number_offset), state, entries }
-}
-
-pub proof fn reads_back(store: [u8], number: u64, state: State, entries: [Entry]) {
-  require has_image(store, number, state, entries)
-  require is_lawful(state, entries) and has_counts_left(state, entries)
-
-  claim load(store) is some(found)
-    and found.number == number
-    and found.state == state
-    and found.entries == entries
-
-  prove is_sound(store, Image { number, state, entries })
 }
 
 // Returns how many readings the store's image has, if all of it is there and undamaged.

@@ -244,6 +244,9 @@ pub fn decode(received: [u8]) -> Message fails Damaged {
     if is_message(received, sent.interval, sent.readings) { succeeds and result == sent }
   }
 
+  // An image of an outbox has a 0 here.
+  claim if succeeds { received.get(interval_offset) != 0 }
+
   // A small message can't fill the caller's memory.
   claim if succeeds { 1 <= result.readings.size <= received.size }
 
@@ -267,6 +270,7 @@ fn read_message(bytes: [u8]) -> Message fails Damaged {
     if fills(bytes, sent) { succeeds and result == sent }
   }
 
+  claim if succeeds { bytes[interval_offset] != 0 }
   claim if succeeds { 1 <= result.readings.size <= bytes.size }
   claim if succeeds {
     every reading in result.readings { reading.time % result.interval == 0 }
@@ -277,6 +281,8 @@ fn read_message(bytes: [u8]) -> Message fails Damaged {
   } by {
     first_is_there(bytes, sent.interval, sent.readings)
   }
+
+  prove if bytes[interval_offset] == 0 { appears_at(bytes, leb128.encoding(0), interval_offset) }
 
   var at = interval_offset
   interval = Seconds.of(read_varint(bytes, edit at)) else fail :malformed

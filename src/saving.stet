@@ -145,6 +145,19 @@ spec fn Outbox.resumes(self, saved: Image, settings: Settings) -> Bool {
 }
 
 fn last_saved(first: [u8], second: [u8]) -> (Image, Store)? {
+  claim (result is none) == (image.load(first) is none and image.load(second) is none)
+  claim if result is some((saved, store)) {
+    image.load(if store == :first { first } else { second }) == saved
+  }
+
+  // Of two saves in a row, the later wins. In a tie, the first store does.
+  claim if image.load(first) is some(a)
+      and image.load(second) is some(b)
+      and result is some((_, store)) {
+    (if b.number == a.number +% 1 { store == :second })
+      and if a.number == b.number or a.number == b.number +% 1 { store == :first }
+  }
+
   in_first = image.load(first) else return (try image.load(second), :second)
   in_second = image.load(second) else return (in_first, :first)
   if in_second.is_after(in_first) { (in_second, :second) } else { (in_first, :first) }
