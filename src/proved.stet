@@ -339,6 +339,13 @@ pub fn restarts_accounted_for(
   restored = Outbox.restore(store, [], settings)
   spec saved = outbox.ring.list()
   spec left = saved[..max(saved.size - settings.capacity, 0)]
+
+  // The search is unreliable unless it takes the parts of the rule one at a time.
+  prove marks.are_kept(saved[left.size..], restored.outbox.ring.list())
+  prove restored.lost == left.filter(entry => entry.sends == 0).map(entry => entry.reading)
+  prove every entry in left { entry.sends > 0 or restored.lost.has(entry.reading) }
+  prove restored.outbox.cut_short - outbox.cut_short
+    == left.count(entry => entry.sends > 0 and not spans(entry, settings.outage))
   proof_only(
     marks.are_kept(saved[left.size..], restored.outbox.ring.list())
       and (every entry in left { entry.sends > 0 or restored.lost.has(entry.reading) })
