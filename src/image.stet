@@ -132,7 +132,6 @@ pub fn write(number: u64, state: State, ring: Ring, edit store: [u8]) -> Size {
   for position in 0..ring.size {
     invariant has_heading(store, number, ring.size) and has_state(store, state)
     invariant every done in 0..position { has_entry(store, done, ring.at(done)) }
-    invariant every at in entry_offset(ring.size)..store.size { store[at] == (old store)[at] }
 
     write_entry(ring.at(position), position, edit store)
   }

@@ -44,8 +44,6 @@ pub fn add(edit entries: [Entry], settings: Settings) -> Size {
 
   var margin_left: Size = 0
   for position in reverse 0..entries.size {
-    invariant are_kept(old entries, entries)
-
     if is_end[position] { margin_left = settings.sudden_margin }
     spend_margin(edit margin_left, edit entries[position])
   }
@@ -81,7 +79,6 @@ fn change_ends(entries: [Entry], settings: Settings) -> List<Bool> {
 
   var is_end = List.filled(entries.size, false), positions = SortedMap<Time, Size>.new()
   for position, entry in entries {
-    invariant positions.is_valid() and is_end.size == entries.size
     invariant every held in positions.entries() {
       held.value < position and entries[held.value].reading.time == held.key
     }

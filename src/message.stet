@@ -282,8 +282,6 @@ fn read_message(bytes: [u8]) -> Message fails Damaged {
     first_is_there(bytes, sent.interval, sent.readings)
   }
 
-  prove if bytes[interval_offset] == 0 { appears_at(bytes, leb128.encoding(0), interval_offset) }
-
   var at = interval_offset
   interval = Seconds.of(read_varint(bytes, edit at)) else fail :malformed
   first_time = bytes.load_le32(time_offset)

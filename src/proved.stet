@@ -294,9 +294,6 @@ pub fn restarts_unchanged(
   }
 
   prove restored.store == turn
-  prove restored.lost.is_empty()
-  prove restored.outbox.ring.list() == outbox.ring.list()
-  prove restored.outbox.state() == outbox.state()
   proof same_unsent(restored.outbox, outbox)
   proof_only(
     restored.store == turn
@@ -314,9 +311,6 @@ proof fn same_unsent(a: Outbox, b: Outbox) {
   require a.ring.list() == b.ring.list()
 
   claim a.unsent == b.unsent
-
-  position = a.ring.size - max(a.unsent, b.unsent)
-  prove if position < a.ring.size { a.ring.at(position) == b.ring.at(position) }
 }
 
 // Saves an outbox in any state, and restores it with any settings that `restore` allows.

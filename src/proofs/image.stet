@@ -9,8 +9,6 @@ pub proof fn reads_back(store: [u8], number: u64, state: State, entries: [Entry]
     and found.number == number
     and found.state == state
     and found.entries == entries
-
-  prove is_sound(store, Image { number, state, entries })
 }
 
 // A write that stops at any byte, over another save of as many readings, leaves one of the two or
@@ -25,19 +23,14 @@ pub proof fn is_never_mixed(was: [u8], written: [u8], count: Size, cut: Size, to
   last = entry_offset(count) + 8
   loads_same(was, count_offset, written, count_offset)
   loads_same(torn, count_offset, was, count_offset)
-  prove torn.load_le64(count_offset) == count
   if load(torn) is not none {
     prove torn.load_le64(last) == torn.load_le64(number_offset)
     loads_same(was, 0, written, 0)
-    loads_same(torn, last, was, last)
     loads_same(torn, number_offset, was, number_offset)
-    loads_same(torn, number_offset, written, number_offset)
     loads_same(torn, last, written, last)
-    if cut < count_offset {
-      prove torn == was
-    } else {
-      prove torn[..size_for(count)] == written[..size_for(count)]
-    }
+
+    // The save's number is the same at both ends, so either both copies are old or both are new.
+    prove if cut < count_offset { torn == was } else { torn[..last + 8] == written[..last + 8] }
   }
 }
 
