@@ -21,16 +21,16 @@ None.
    `record` or `restore`, or is counted in `cut_short`. That's so however small or late the slots
    are, and whatever settings it's restored with. For `restore`, it goes by the new `outage`.
 9. `cut_short` starts at 0, carries on from the image that's restored, and never falls or wraps. It
-   rises by one just when `record` overwrites, or `restore` leaves out, a reading that has been sent,
-   and whose last transmission was less than `outage` after its first, by the times that `entries()`
-   shows. Any transmission counts, a spare copy too.
+   rises by one just when `record` overwrites, or `restore` leaves out, a reading that has been
+   sent, and whose last transmission was less than `outage` after its first, by the times that
+   `entries()` shows. Any transmission counts, a spare copy too.
 10. Restored with the same settings, an outbox goes on exactly as the saved one would have: the same
     messages, byte for byte, and the same refusals, returned readings and counts.
 11. A power cut at any byte of a write restores that save or the one before it, never a mixture.
     Which was saved last goes by the order of saves, through any restarts, and never by a clock.
 12. No bytes make restoring crash or hang, or give an outbox that breaks its rules.
-13. Saving never allocates, and changes nothing that's later sent. It needs at most 24 bytes for each
-    reading of `capacity`, plus 128, and less room than it needs is refused with nothing changed.
+13. Saving never allocates, and changes nothing that's later sent. It needs at most 24 bytes for
+    each reading of `capacity`, plus 128, and less room than it needs is refused with nothing changed.
 14. An image is never accepted as a message, nor a message as an image.
 15. Restoring keeps the order of the readings that stay, their history, and their marks as sudden.
 
