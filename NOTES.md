@@ -1,7 +1,10 @@
 # Notes
 
 ## Open questions
-None.
+- Should there be a way to forget a disputed time? `take_out` was asked to remove each reading "that
+  has a level", and a disputed time has none, so it stays. Forgetting it would let a late repeat
+  bring back a level that's known to be in doubt. The price is that it counts toward `span()` for
+  good, even if it's a stray, and keeps up to about 550 bytes, so disputes can make a receiver grow.
 
 ## Rules that must always hold
 1. A message never exceeds its slot.
@@ -33,6 +36,11 @@ None.
     each reading of `capacity`, plus 128, and less room than it needs is refused with nothing changed.
 14. An image is never accepted as a message, nor a message as an image.
 15. Restoring keeps the order of the readings that stay, their history, and their marks as sudden.
+16. After `take_out`, each level that the receiver had is either still there or handed back, exact
+    and at its own time, and never both. Nothing outside the span changes, and the call never fails.
+17. A receiver that gets a reading each minute, and has all but the last month taken out each day,
+    doesn't grow with the years.
+18. Taking out a span of all time costs no more than one that just covers what the receiver holds.
 
 ## Other rules
 - `slot_period` has no default. The outbox believes it, and doesn't check it against the calls of
@@ -52,7 +60,11 @@ None.
   recorded, both ways from each end of the change, and not intervals.
 - If the clock is set back to before a reading's last transmission, that reading is due at once. If
   it's set back to before the first, the reading's plan starts again.
-- A span that's backward, or has no multiple of the interval in it, has no samples and no gaps.
+- A span that's backward, or has no multiple of the interval in it, has no samples and no gaps, and
+  nothing to take out.
+- A receiver remembers nothing of a reading that was taken out. A later message brings its time back,
+  and isn't disputed even if it has another level.
+- The memory of readings that were taken out stays with their receiver, which uses it for later ones.
 - A ring that's too short is refused before the stores are looked at, so that's the reason given
   even if neither is sound.
 - A margin that's still to come from before a restore runs its full length, even if a new sudden
