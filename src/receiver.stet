@@ -17,7 +17,7 @@ type Page = [Cell; page_size]
 const empty_page: Page = [Cell.empty; page_size]
 
 pub type Receiver { pub readonly interval: Seconds, pages: Map<Int, Page> }
-  // Each page has been written to, and only at ticks that stand for a time.
+  // Each page holds something, and only at ticks that stand for a time.
   claim every number, page in @pages { number >= 0 and page.any(cell => cell != :empty) }
   claim every number, page in @pages {
     every offset, cell in page {
@@ -144,6 +144,27 @@ fn merged(cell: Cell, level: Level) -> Cell {
   }
 }
 
+// Removes each reading in the span that has a level, and returns them in order of time. A later
+// message can bring one back. A disputed time stays, so that a repeat can't give it a level again.
+pub fn Receiver.take_out(edit self, span: Span) -> List<Reading> {
+  (first, last) = @ticks_in(span)
+  var taken = List<Reading>()
+  for number in @page_numbers(first, last) {
+    edit page = @pages[number]
+    for offset in 0..page_size {
+      tick = number * page_size + offset
+      if page[offset] is :known(level) and first <= tick <= last {
+        taken.push(Reading { time: Time(tick * @interval), level })
+        page[offset] = :empty
+      }
+    }
+
+    if page.all(cell => cell == :empty) { @pages.swap_remove(number) }
+  }
+
+  taken
+}
+
 fn Receiver.cell(self, tick: u32) -> Cell {
   page = @pages.get(tick / page_size) else return :empty
   page[tick % page_size]
@@ -159,7 +180,7 @@ pub fn Receiver.is_disputed(self, time: Time) -> Bool {
   time % @interval == 0 and @cell(time / @interval) is :disputed
 }
 
-// Returns the earliest and the latest times that any message has had a reading for.
+// Returns the earliest and the latest times that have a level or are disputed.
 pub fn Receiver.span(self) -> Span? {
   claim every time: Time {
     if @has_heard(time) { result is some(span) and span.first <= time <= span.last }

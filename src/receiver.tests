@@ -63,6 +63,99 @@ test "a gap can be as long as all of time" {
   expect receiver.series(Span { first: end, last: end }) == [Sample { time: end, level: 2 }]
 }
 
+const all_time = Span { first: 0, last: u32.max_value() }
+const four_levels: List<(Time, Level)> = [(600, 100), (660, 101), (780, 103), (840, 104)]
+
+fn receiver_of(readings: [(Time, Level)], interval: Seconds = 60) -> Receiver {
+  var receiver = Receiver(interval)
+  receiver.receive(message_of(readings, interval))
+  receiver
+}
+
+fn pairs(readings: [Reading]) -> List<(Time, Level)> {
+  readings.map(reading => (reading.time, reading.level))
+}
+
+test "readings that are taken out are missing, and no longer in the span" {
+  var receiver = receiver_of(four_levels)
+  expect pairs(receiver.take_out(Span { first: 0, last: 719 })) == [(600, 100), (660, 101)]
+  expect receiver.level_at(600) is none and receiver.level_at(660) is none
+  expect receiver.gaps(Span { first: 600, last: 840 }) == [Span { first: 600, last: 720 }]
+  expect receiver.span() == Span { first: 780, last: 840 }
+  expect receiver.take_out(Span { first: 0, last: 719 }) == []
+}
+
+test "taking out includes both ends, and a span with no reading changes nothing" {
+  var receiver = receiver_of(four_levels)
+  span = each(
+    Span { first: 601, last: 659 },
+    Span { first: 720, last: 720 },
+    Span { first: 840, last: 600 },
+  )
+  expect receiver.take_out(span) == []
+  expect receiver == receiver_of(four_levels)
+
+  expect pairs(receiver.take_out(Span { first: 660, last: 780 })) == [(660, 101), (780, 103)]
+  expect receiver.span() == Span { first: 600, last: 840 }
+  expect receiver.gaps(Span { first: 600, last: 840 }) == [Span { first: 660, last: 780 }]
+}
+
+test "with all of time taken out, a receiver is like a new one" {
+  var receiver = receiver_of(four_levels)
+  expect pairs(receiver.take_out(all_time)) == four_levels
+  expect receiver.span() is none and receiver == Receiver(60)
+
+  receiver.receive(message_of(four_levels))
+  for (time, level) in four_levels { expect receiver.level_at(time) == level }
+  expect pairs(receiver.take_out(all_time)) == four_levels
+}
+
+// A call that tried each tick, or even each page's number, would run out of time here.
+test "all of time is taken out at once" {
+  var receiver = Receiver(1)
+  ends: List<(Time, Level)> = [(0, i32.min_value()), (u32.max_value(), i32.max_value())]
+  for _ in 0..1000 {
+    expect receiver.take_out(all_time) == []
+    receiver.receive(message_of(ends, 1))
+    expect pairs(receiver.take_out(all_time)) == ends
+  }
+}
+
+test "a stray time can be taken out, and is handed back in order" {
+  var receiver = receiver_of(four_levels)
+  receiver.receive(message_of([(4_000_000_020, 7), (900, -5)]))
+  expect receiver.span() == Span { first: 600, last: 4_000_000_020 }
+  expect pairs(receiver.take_out(Span { first: 841, last: u32.max_value() }))
+    == [(900, -5), (4_000_000_020, 7)]
+  expect receiver.span() == Span { first: 600, last: 840 }
+}
+
+test "taking out across pages leaves the readings on each side" {
+  readings = List.filled_by(1000, i => (Time(i * 60), Level(i)))
+  var receiver = receiver_of(readings)
+  span = Span { first: 3780, last: 7680 }
+  expect pairs(receiver.take_out(span)) == readings[63..129]
+  expect receiver.level_at(3720) == 62 and receiver.level_at(7740) == 129
+  expect receiver.gaps(Span { first: 0, last: 59_940 }) == [span]
+}
+
+test "a disputed time isn't taken out, so a late repeat can't give it a level" {
+  var receiver = receiver_of(four_levels)
+  receiver.receive(message_of([(660, 9)]))
+  expect pairs(receiver.take_out(all_time)) == [(600, 100), (780, 103), (840, 104)]
+  expect receiver.span() == Span { first: 660, last: 660 }
+
+  receiver.receive(message_of(four_levels))
+  expect receiver.is_disputed(660) and receiver.level_at(660) is none
+}
+
+test "a time that was taken out can come back with another level" {
+  var receiver = receiver_of(four_levels)
+  _ = receiver.take_out(all_time)
+  receiver.receive(message_of([(660, 9)]))
+  expect pairs(receiver.take_out(all_time)) == [(660, 9)]
+}
+
 // A run of up to 15 equal levels. There are few levels and ticks, so that runs overlap and
 // disagree.
 type Run { first_tick: u8, size: u8, is_high: Bool } where 1 <= size <= 15
