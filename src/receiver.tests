@@ -161,6 +161,10 @@ test "a time that was taken out can come back with another level" {
 type Run { first_tick: u8, size: u8, is_high: Bool } where 1 <= size <= 15
 type Edge = u32 where it < 900
 
+fn Run.readings(self) -> List<(Time, Level)> {
+  List.filled_by(@size, i => (Time((i + @first_tick) * 3), Level(Int(@is_high))))
+}
+
 test "the receiver agrees with a plain list of all that it heard" (
   runs: List<Run>,
   a: Edge,
@@ -168,18 +172,50 @@ test "the receiver agrees with a plain list of all that it heard" (
 ) {
   var receiver = Receiver(3), heard = List<(Time, Level)>()
   for run in runs {
-    readings =
-      List.filled_by(run.size, i => (Time((i + run.first_tick) * 3), Level(Int(run.is_high))))
-    receiver.receive(message_of(readings, 3))
-    heard.extend(readings)
+    receiver.receive(message_of(run.readings(), 3))
+    heard.extend(run.readings())
   }
 
-  span = Span { first: min(a, b), last: max(a, b) }
+  expect_agrees(receiver, heard, Span { first: min(a, b), last: max(a, b) })
+}
+
+type Step = receive(Run) | take_out(Edge, Edge)
+
+test "the receiver agrees with a plain list that readings are taken out of" (steps: List<Step>) {
+  var receiver = Receiver(3), heard = List<(Time, Level)>()
+  for step in steps {
+    match step {
+      :receive(run) => {
+        receiver.receive(message_of(run.readings(), 3))
+        heard.extend(run.readings())
+      }
+      :take_out(first, last) => {
+        taken = heard.filter(
+          ((time, level)) => first <= time <= last and levels_at(heard, time) == [level]
+        )
+        expect pairs(receiver.take_out(Span { first, last })) == Set.of(taken).keys().sorted()
+        heard.retain(each => not taken.has(each))
+      }
+    }
+
+    // No page is kept for readings that have gone.
+    expect receiver.pages.size == Set.of(heard.map(each => each.0 / 3 / page_size)).size
+  }
+
+  expect_agrees(receiver, heard, Span { first: 0, last: 899 })
+}
+
+fn levels_at(heard: [(Time, Level)], time: Time) -> List<Level> {
+  Set.of(heard.filter(each => each.0 == time).map(each => each.1)).keys()
+}
+
+fn expect_agrees(receiver: Receiver, heard: [(Time, Level)], span: Span) {
   var series = List<Sample>(), gaps = List<Span>()
   for second in Int(span.first)..=span.last {
     time = Time(second)
     if time % 3 != 0 { continue }
-    levels = Set.of(heard.filter(each => each.0 == time).map(each => each.1)).keys()
+    levels = levels_at(heard, time)
+    expect receiver.is_disputed(time) == (levels.size > 1)
     series.push(Sample { time, level: if levels is [only] { only } else { none } })
     if levels.size == 1 { continue }
     if gaps.last() is some(gap) and gap.last + 3 == time {
