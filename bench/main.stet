@@ -1,6 +1,6 @@
 // Times both ends of the link on ten years of readings, taken each minute and sent every five.
 // Then times saving and restoring a full ring.
-import tidegauge { Level, Outbox, Reading, Receiver, Settings, Time }
+import tidegauge { Level, Outbox, Reading, Receiver, Settings, Span, Time }
 
 const minutes = 10 * 365 * 24 * 60
 
@@ -43,6 +43,14 @@ fn time_link(capacity: tidegauge.Capacity, slot_size: Size) {
   Console.print("a ring of {capacity}, and slots of {slot_size} bytes:")
   Console.print("  sent in {sent - started}, and received in {received - sent}")
   Console.print("  listed and checked in {Clock.monotonic() - received}")
+
+  listed = Clock.monotonic()
+  first_day = receiver.take_out(Span { first: 0, last: 24 * 60 * 60 - 1 })
+  trimmed = Clock.monotonic()
+  if first_day.size + receiver.take_out(span).size != minutes { panic("a reading is missing") }
+  Console.print(
+    "  a day taken out in {trimmed - listed}, and the rest in {Clock.monotonic() - trimmed}"
+  )
 }
 
 fn time_restart(capacity: tidegauge.Capacity) {

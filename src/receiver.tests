@@ -156,6 +156,29 @@ test "a time that was taken out can come back with another level" {
   expect pairs(receiver.take_out(all_time)) == [(660, 9)]
 }
 
+test "a receiver that keeps only the last month doesn't grow in ten years" {
+  day = 24 * 60
+  month = 30 * day
+  var receiver = Receiver(60), handed_back = 0
+  for days in 1..=3650 {
+    start = (days - 1) * day
+    receiver.receive(
+      message_of(List.filled_by(day, i => (Time((start + i) * 60), Level(start + i))))
+    )
+    if days <= 30 { continue }
+    for reading in receiver.take_out(Span { first: 0, last: Time((days * day - month) * 60 - 1) }) {
+      expect reading.time == handed_back * 60 and reading.level == handed_back
+      handed_back += 1
+    }
+
+    expect receiver.pages.size <= month / page_size + 1
+  }
+
+  expect handed_back == 5_212_800
+  expect receiver.span() == Span { first: 312_768_000, last: 315_359_940 }
+  expect receiver.take_out(all_time).size == 43_200
+}
+
 // A run of up to 15 equal levels. There are few levels and ticks, so that runs overlap and
 // disagree.
 type Run { first_tick: u8, size: u8, is_high: Bool } where 1 <= size <= 15
