@@ -147,22 +147,137 @@ fn merged(cell: Cell, level: Level) -> Cell {
 // Removes each reading in the span that has a level, and returns them in order of time. A later
 // message can bring one back. A disputed time stays, so that a repeat can't give it a level again.
 pub fn Receiver.take_out(edit self, span: Span) -> List<Reading> {
+  // No level is left in the span, and nothing else changes.
+  claim every time: Time {
+    @level_at(time)
+      == if span.first <= time <= span.last { none } else { (old self).level_at(time) }
+  }
+
+  claim every time: Time { @is_disputed(time) == (old self).is_disputed(time) }
+  claim @interval == old @interval
+
+  // Each level is either still there or handed back, and never both.
+  claim every time: Time {
+    if (old self).level_at(time) is some(level) {
+      (@level_at(time) == level) != result.has(Reading { time, level })
+    }
+  }
+
+  // Nothing else is handed back, and nothing twice.
+  claim every reading in result { (old self).level_at(reading.time) == reading.level }
+  claim every i in 1..result.size { result[i - 1].time < result[i].time }
+  claim never panics
+  claim terminates
+
   (first, last) = @ticks_in(span)
+  numbers = @page_numbers(first, last)
   var taken = List<Reading>()
-  for number in @page_numbers(first, last) {
-    edit page = @pages[number]
-    for offset in 0..page_size {
-      tick = number * page_size + offset
-      if page[offset] is :known(level) and first <= tick <= last {
-        taken.push(Reading { time: Time(tick * @interval), level })
-        page[offset] = :empty
-      }
+  for at, number in numbers {
+    // The work is done up to the end of the page before this one.
+    invariant @interval == old @interval
+    invariant every later in at..numbers.size { @pages.has(numbers[later]) }
+    invariant every tick: u32 {
+      @cell(tick)
+        == if first <= tick <= last and at > 0 and tick / page_size <= numbers[at - 1] {
+          without_level((old self).cell(tick))
+        } else {
+          (old self).cell(tick)
+        }
     }
 
-    if page.all(cell => cell == :empty) { @pages.swap_remove(number) }
+    invariant every reading in taken {
+      (old self).level_at(reading.time) == reading.level
+        and first <= reading.time / @interval <= last
+        and at > 0
+        and reading.time / @interval / page_size <= numbers[at - 1]
+    }
+
+    invariant every tick: u32 {
+      @cell(tick) == (old self).cell(tick) or taken.any(reading => reading.time / @interval == tick)
+    }
+
+    invariant every i in 1..taken.size { taken[i - 1].time < taken[i].time }
+
+    @take_from_page(number, first, last, edit taken)
   }
 
   taken
+}
+
+// Moves one page's readings for these ticks to the end of `taken`, and drops the page if that
+// empties it.
+fn Receiver.take_from_page(
+  edit self,
+  number: Int,
+  first: Int,
+  last: Int,
+  edit taken: List<Reading>,
+) {
+  require @pages.has(number)
+
+  claim @interval == old @interval
+  claim every other, _ in old @pages { other == number or @pages.has(other) }
+  claim every tick: u32 {
+    @cell(tick)
+      == if first <= tick <= last and tick / page_size == number {
+        without_level((old self).cell(tick))
+      } else {
+        (old self).cell(tick)
+      }
+  }
+
+  claim taken.size >= old taken.size and taken[..old taken.size] == old taken
+  claim every i in old taken.size..taken.size {
+    (old self).level_at(taken[i].time) == taken[i].level
+      and first <= taken[i].time / @interval <= last
+      and taken[i].time / @interval / page_size == number
+  }
+
+  claim every tick: u32 {
+    @cell(tick) == (old self).cell(tick) or taken.any(reading => reading.time / @interval == tick)
+  }
+
+  claim every i in old taken.size + 1..taken.size { taken[i - 1].time < taken[i].time }
+
+  interval = @interval
+  spec before = @pages[number]
+  edit page = @pages[number]
+  for offset in 0..page_size {
+    invariant every i in 0..page_size {
+      page[i]
+        == if i < offset and first <= number * page_size + i <= last {
+          without_level(before[i])
+        } else {
+          before[i]
+        }
+    }
+
+    invariant taken.size >= old taken.size and taken[..old taken.size] == old taken
+    invariant every i in old taken.size..taken.size {
+      (old self).level_at(taken[i].time) == taken[i].level
+        and first <= taken[i].time / interval <= last
+        and number * page_size <= taken[i].time / interval < number * page_size + offset
+    }
+
+    invariant every i in 0..offset {
+      page[i] == before[i]
+        or taken.any(reading => reading.time / interval == number * page_size + i)
+    }
+
+    invariant every i in old taken.size + 1..taken.size { taken[i - 1].time < taken[i].time }
+
+    tick = number * page_size + offset
+    if page[offset] is :known(level) and first <= tick <= last {
+      taken.push(Reading { time: Time(tick * interval), level })
+      page[offset] = :empty
+    }
+  }
+
+  if page.all(cell => cell == :empty) { @pages.swap_remove(number) }
+}
+
+spec fn without_level(cell: Cell) -> Cell {
+  if cell is :known(_) { :empty } else { cell }
 }
 
 fn Receiver.cell(self, tick: u32) -> Cell {
