@@ -312,6 +312,22 @@ pub fn Receiver.span(self) -> Span? {
   @span_of_ticks(first_page * page_size + first, last_page * page_size + last)
 }
 
+// However much a receiver has held before, it has no more pages than its span needs now.
+pub proof fn pages_fit_span(receiver: Receiver) {
+  claim receiver.pages.size
+    <= if receiver.span() is some(span) {
+      (span.last / receiver.interval - span.first / receiver.interval) / page_size + 2
+    } else {
+      0
+    }
+
+  if receiver.span() is some(span) {
+    first_page = span.first / receiver.interval / page_size
+    last_page = span.last / receiver.interval / page_size
+    pigeonhole_in_range(receiver.pages.keys(), number => number, first_page, last_page + 1)
+  }
+}
+
 // Returns a sample for each multiple of the interval in the span, in order.
 pub fn Receiver.series(self, span: Span) -> List<Sample> {
   claim every sample in result {
