@@ -6,7 +6,7 @@ import ./marks
 import ./message
 import ./outbox { Outbox, RingTooShort, Store, owed_turn }
 import ./reading { Reading, Seconds, Time }
-import ./receiver { Receiver }
+import ./receiver { Receiver, Span }
 import ./ring { Entry, Ring }
 import ./schedule
 import ./settings { Settings }
@@ -15,7 +15,7 @@ import ./settings { Settings }
 
 // Only a `deliver` gets a message to the shore, so any may be lost, late or doubled. A `pad` adds a
 // zero to one. Both pick a message by its number, counting from 0.
-pub type Step = record(Reading) | fill(Time, u16) | pad(Size) | deliver(Size)
+pub type Step = record(Reading) | fill(Time, u16) | pad(Size) | deliver(Size) | take_out(Span)
 
 // Runs both ends from the start, with any readings, any clock and any sizes of slot. Returns the
 // receiver, or none if the settings are refused.
@@ -58,6 +58,7 @@ pub fn run(settings: Settings, steps: [Step]) -> Receiver? {
       }
       :pad(number) => if number < sent.size { sent[number].push(0) }
       :deliver(number) => if sent.get(number) is some(bytes) { receiver.receive(bytes) }
+      :take_out(span) => _ = receiver.take_out(span)
     }
   }
 
@@ -258,7 +259,7 @@ pub fn leaves_accounted_for(take outbox: Outbox, followed: Reading, steps: [Step
         size = outbox.fill(edit slot, now) catch _ { continue }
         if size > 0 and message.decode(slot[..size]).readings.has(followed) { sent_at.push(now) }
       }
-      :pad(_) | :deliver(_) => {}
+      :pad(_) | :deliver(_) | :take_out(_) => {}
     }
   }
 

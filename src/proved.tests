@@ -14,6 +14,11 @@ test "a run carries readings to the shore" {
   receiver = run(settings, steps) else panic("the ring is long enough")
   expect receiver.level_at(60) == 7 and receiver.level_at(120) is none
   expect run(Settings { ..settings, capacity: 124 }, steps) is none
+
+  archived = steps + [Step.take_out(Span { first: 0, last: 60 })]
+  expect run(settings, archived) is some(emptied) and emptied.span() is none
+  expect run(settings, archived + [Step.deliver(0)]) is some(replayed)
+    and replayed.level_at(60) == 7
 }
 
 // Likewise, the claim on `leaves_accounted_for` would hold if no reading ever left.
