@@ -4,7 +4,7 @@
 - Should there be a way to forget a disputed time? `take_out` was asked to remove each reading "that
   has a level", and a disputed time has none, so it stays. Forgetting it would let a late repeat
   bring back a level that's known to be in doubt. The price is that it counts toward `span()` for
-  good, even if it's a stray, and keeps up to about 550 bytes, so disputes can make a receiver grow.
+  good, even if it's a stray, and keeps up to about 350 bytes, so disputes can make a receiver grow.
 
 ## Rules that must always hold
 1. A message never exceeds its slot.
