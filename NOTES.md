@@ -41,6 +41,8 @@
 17. A receiver that gets a reading each minute, and has all but the last month taken out each day,
     doesn't grow with the years.
 18. Taking out a span of all time costs no more than one that just covers what the receiver holds.
+19. A line of the example's archive that's cut at any byte never passes for a reading, and spoils no
+    later line.
 
 ## Other rules
 - `slot_period` has no default. The outbox believes it, and doesn't check it against the calls of

@@ -10,6 +10,7 @@ fn archive(edit receiver: Receiver, edit unsaved: List<Reading>, now: Time) {
     unsaved += receiver.take_out(Span { first: 0, last: now - month - 1 })
   }
 
-  io.append_lines("archive.csv", unsaved.map(each => "{each.time},{each.level}\n").join(""))
+  // A crash can cut a line short, and the brackets show when it has.
+  io.append_lines("archive.jsonl", unsaved.map(each => "[{each.time},{each.level}]\n").join(""))
   unsaved.clear()
 }

@@ -3,7 +3,7 @@ import tidegauge { Level, Outbox, Settings }
 
 with Fs, Disk, FileInfo, FileControl = FakeDisk.new()
 
-const file = "archive.csv"
+const file = "archive.jsonl"
 
 const readme: [u8] = embed "../README.md"
 const source: [u8] = embed "archive.stet"
@@ -23,8 +23,9 @@ fn add(readings: [Reading]) {
   archive(edit receiver, edit unsaved, now: u32.max_value())
 }
 
+// Reads a line as README.md says to.
 fn read_line(line: Str) -> Reading? {
-  (time, level) = line.cut(',')
+  (time, level) = (try (try line.strip_prefix("[")).strip_suffix("]")).cut(',')
   Reading { time: try Time.of(try time.to_int()), level: try i32.of(try (try level).to_int()) }
 }
 
