@@ -11,3 +11,19 @@ test "the power cut only costs the reading that was being saved" {
     "The shore is missing 25140 to 25140.",
   ]
 }
+
+fn refusal(time: Int) -> Text {
+  "the reading for {time} was refused: the ring already has a reading for that time"
+}
+
+test "a clock that's behind after the power cut stops nothing, and leaves no gap" {
+  (clock_lag, refused) = each((120, [25_080]), (300, [24_900, 24_960, 25_020, 25_080]))
+  var stdout = FakeStdout.new(), log = FakeLog.new()
+  sent_at = with Console = edit stdout, Log = edit log { run(Time(clock_lag)) }
+  expect log.lines.filter(line => line.contains("refused")) == refused.map(time => refusal(time))
+  expect not stdout.out.contains("missing")
+
+  // Five minutes behind, the clock comes to one slot twice.
+  expect sent_at.count(time => time == 24_900) == if clock_lag == 300 { 2 } else { 1 }
+  expect sent_at.last() == if clock_lag == 300 { 59_400 } else { 59_700 }
+}
