@@ -27,3 +27,28 @@ test "a clock that's behind after the power cut stops nothing, and leaves no gap
   expect sent_at.count(time => time == 24_900) == if clock_lag == 300 { 2 } else { 1 }
   expect sent_at.last() == if clock_lag == 300 { 59_400 } else { 59_700 }
 }
+
+// Half of these times are between intervals, and there are few, so that they come round again.
+type HalfMinute = u8 where it <= 20
+
+test "whatever its clock says, the gauge logs each refusal and uses each slot" (
+  ticks: List<HalfMinute>,
+) with Console = FakeStdout.new(), Log = FakeLog.new() {
+  var flash = Flash {}, recorded = Set<Time>()
+  var gauge = start_up(edit flash)
+  for tick in ticks {
+    now = Time(tick) * 30
+    is_refused = now % 60 != 0 or recorded.has(now)
+    if not is_refused { recorded.add(now) }
+
+    // The ring has something to send, unless all of it went in this very second.
+    has_news = not is_refused
+      or gauge.outbox.entries().any(entry => entry.sends == 0 or entry.last_sent != now)
+    var messages = 0
+    Log.lines.clear()
+    gauge.each_minute(now, edit flash, _ => { messages += 1 })
+    expect messages == Int(now % 300 == 0 and has_news)
+    expect Log.lines.size == Int(is_refused)
+    expect Log.lines.all(line => line.starts_with("the reading for {now} was refused: "))
+  }
+}
