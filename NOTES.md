@@ -43,6 +43,7 @@
 18. Taking out a span of all time costs no more than one that just covers what the receiver holds.
 19. A line of the example's archive that's cut at any byte never passes for a reading, and spoils no
     later line.
+20. No example stops at a refused reading. It logs the refusal, and still uses that minute's slot.
 
 ## Other rules
 - `slot_period` has no default. The outbox believes it, and doesn't check it against the calls of

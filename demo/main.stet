@@ -17,7 +17,12 @@ fn main() {
   // The extra hours give the day's last readings time for their repeats.
   for minute in 0..27 * 60 {
     now = at(0, minute)
-    if outbox.record(Reading { time: now, level: sea_level(now) }) is some(lost) {
+    overwritten = outbox.record(Reading { time: now, level: sea_level(now) }) catch e {
+      Log.line("the reading of {clock_time(now)} was refused: {e}")
+      none
+    }
+
+    if overwritten is some(lost) {
       Log.line("the reading of {clock_time(lost.time)} was overwritten before it was sent")
     }
 

@@ -37,10 +37,13 @@ fn Gauge.save(edit self, edit flash: Flash) {
 }
 
 fn Gauge.each_minute(edit self, now: Time, edit flash: Flash, radio: fn([u8])) {
-  if @outbox.record(Reading { time: now, level: sea_level(now) }) is some(lost) {
-    Log.line("the reading for {lost.time} was never sent")
+  // A clock that's set back gives times that the ring already has. The slot is still worth using.
+  overwritten = @outbox.record(Reading { time: now, level: sea_level(now) }) catch e {
+    Log.line("the reading for {now} was refused: {e}")
+    none
   }
 
+  if overwritten is some(lost) { Log.line("the reading for {lost.time} was never sent") }
   @save(edit flash)
   if now % settings.slot_period != 0 { return }
 

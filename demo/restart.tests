@@ -13,7 +13,7 @@ test "the power cut only costs the reading that was being saved" {
 }
 
 fn refusal(time: Int) -> Text {
-  "the reading for {time} was refused: the ring already has a reading for that time"
+  "the reading for {time} was refused: \"the ring already has a reading for that time\""
 }
 
 test "a clock that's behind after the power cut stops nothing, and leaves no gap" {
