@@ -1,10 +1,9 @@
 # Notes
 
 ## Open questions
-- Should there be a way to forget a disputed time? `take_out` was asked to remove each reading "that
-  has a level", and a disputed time has none, so it stays. Forgetting it would let a late repeat
-  bring back a level that's known to be in doubt. The price is that it counts toward `span()` for
-  good, even if it's a stray, and keeps up to about 350 bytes, so disputes can make a receiver grow.
+- What should the archive do about a level that's only disputed after it was archived? The receiver
+  doesn't remember a level that was taken out, and the example never changes a line, so that level
+  stays in the archive. README.md tells a reader to ask `is_disputed`.
 
 ## Rules that must always hold
 1. A message never exceeds its slot.
@@ -39,11 +38,16 @@
 16. After `take_out`, each level that the receiver had is either still there or handed back, exact
     and at its own time, and never both. Nothing outside the span changes, and the call never fails.
 17. A receiver that gets a reading each minute, and has all but the last month taken out each day,
-    doesn't grow with the years.
+    doesn't grow with the years, apart from its disputes.
 18. Taking out a span of all time costs no more than one that just covers what the receiver holds.
 19. A line of the example's archive that's cut at any byte never passes for a reading, and spoils no
     later line.
 20. No example stops at a refused reading. It logs the refusal, and still uses that minute's slot.
+21. A dispute is never forgotten, since a late repeat could then pass for exact. So a disputed time is
+    missing from the series for good, and is never handed back by `take_out`.
+22. A disputed time shows the lowest and the highest level heard for it, in whatever order they came
+    and however often. That leaves out a level that was taken out before the dispute began. No other
+    time shows any.
 
 ## Other rules
 - `slot_period` has no default. The outbox believes it, and doesn't check it against the calls of
