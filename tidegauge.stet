@@ -36,6 +36,7 @@ pub type IntervalChanged = outbox.IntervalChanged
 pub type Receiver = receiver.Receiver
 pub type Span = receiver.Span
 pub type Sample = receiver.Sample
+pub type Dispute = receiver.Dispute
 pub type WrongInterval = receiver.WrongInterval
 
 pub type Message = message.Message

@@ -16,7 +16,16 @@ type Page = [Cell; page_size]
 
 const empty_page: Page = [Cell.empty; page_size]
 
-pub type Receiver { pub readonly interval: Seconds, pages: Map<Int, Page> }
+// The lowest and the highest level that were heard for a disputed time.
+pub data Dispute { lowest: Level, highest: Level }
+
+pub type Receiver {
+  pub readonly interval: Seconds,
+  pages: Map<Int, Page>,
+
+  // The levels of each disputed tick. In the cells, they would make every page nearly twice as big.
+  disputes: Map<u32, Dispute>,
+}
   // Each page holds something, and only at ticks that stand for a time.
   claim every number, page in @pages { number >= 0 and page.any(cell => cell != :empty) }
   claim every number, page in @pages {
@@ -44,7 +53,7 @@ pub fn Receiver.new(interval: Seconds) -> Receiver {
   claim result.interval == interval
   claim every time: Time { not result.has_heard(time) }
 
-  Receiver { interval, pages: Map() }
+  Receiver { interval, pages: Map(), disputes: Map() }
 }
 
 // Adds a message's readings to the series. A message that's refused changes nothing.
@@ -133,10 +142,22 @@ fn Receiver.add(edit self, reading: Reading) {
 
   tick = reading.time / @interval
   edit cell = @pages.get_or_insert_by(tick / page_size, () => empty_page)[tick % page_size]
-  cell = merged(cell, reading.level)
+  level = reading.level
+  match cell {
+    :empty => cell = :known(level)
+    :known(held) => if held != level {
+      cell = :disputed
+      @disputes[tick] = Dispute { lowest: min(held, level), highest: max(held, level) }
+    }
+    :disputed => {
+      edit dispute = @disputes[tick]
+      dispute.lowest = min(dispute.lowest, level)
+      dispute.highest = max(dispute.highest, level)
+    }
+  }
 }
 
-fn merged(cell: Cell, level: Level) -> Cell {
+spec fn merged(cell: Cell, level: Level) -> Cell {
   match cell {
     :empty => :known(level)
     :known(held) if held == level => cell
@@ -293,6 +314,12 @@ pub fn Receiver.level_at(self, time: Time) -> Level? {
 // Whether a time is missing because messages disagreed about its level.
 pub fn Receiver.is_disputed(self, time: Time) -> Bool {
   time % @interval == 0 and @cell(time / @interval) is :disputed
+}
+
+// Returns the lowest and the highest level heard for a disputed time, or none for any other time. A
+// level that was taken out before the dispute began doesn't count.
+pub fn Receiver.dispute_at(self, time: Time) -> Dispute? {
+  if time % @interval == 0 { @disputes.get(time / @interval) } else { none }
 }
 
 // Returns the earliest and the latest times that have a level or are disputed.

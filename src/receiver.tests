@@ -156,6 +156,54 @@ test "a time that was taken out can come back with another level" {
   expect pairs(receiver.take_out(all_time)) == [(660, 9)]
 }
 
+test "a dispute widens to take in each level, and stays when all of time is taken out" {
+  var receiver = receiver_of([(600, 100), (660, 101)])
+  receiver.receive(message_of([(600, 999)]))
+  expect receiver.dispute_at(600) == Dispute { lowest: 100, highest: 999 }
+  for level in [Level(-5), 500] {
+    receiver.receive(message_of([(600, level)]))
+    expect receiver.dispute_at(600) == Dispute { lowest: -5, highest: 999 }
+  }
+
+  expect receiver.dispute_at(each(601, 660, 720)) is none
+  expect pairs(receiver.take_out(all_time)) == [(660, 101)]
+  expect receiver.level_at(600) is none and receiver.is_disputed(600)
+  expect receiver.dispute_at(600) == Dispute { lowest: -5, highest: 999 }
+}
+
+test "a dispute is the same in any order of messages, and with each one doubled" {
+  var waiting = [(600, 999), (600, -5), (600, 500)].map(((time, level)) => message_of([
+    (Time(time), Level(level)),
+  ]))
+  waiting.push(message_of([(600, 100), (660, 101)]))
+  var messages = List<List<u8>>(), receiver = Receiver(60)
+  while not waiting.is_empty() { messages.push(waiting.remove(each(0..waiting.size))) }
+  for _ in 0..each(1, 2) {
+    for bytes in messages { receiver.receive(bytes) }
+  }
+
+  expect receiver.dispute_at(600) == Dispute { lowest: -5, highest: 999 }
+  expect [Time(601), 660, 720].all(time => receiver.dispute_at(time) is none)
+  expect pairs(receiver.take_out(all_time)) == [(660, 101)]
+  expect receiver.dispute_at(600) == Dispute { lowest: -5, highest: 999 }
+}
+
+test "a level that was taken out is no part of a later dispute" {
+  var receiver = receiver_of([(600, 100)])
+  _ = receiver.take_out(all_time)
+  receiver.receive(message_of([(600, 999)]))
+  expect receiver.level_at(600) == 999 and receiver.dispute_at(600) is none
+
+  receiver.receive(message_of([(600, 500)]))
+  expect receiver.dispute_at(600) == Dispute { lowest: 500, highest: 999 }
+}
+
+test "a dispute can span every level" {
+  var receiver = receiver_of([(660, i32.min_value())])
+  receiver.receive(message_of([(660, i32.max_value())]))
+  expect receiver.dispute_at(660) == Dispute { lowest: -2_147_483_648, highest: 2_147_483_647 }
+}
+
 test "a receiver that keeps only the last month doesn't grow in ten years" {
   day = 24 * 60
   month = 30 * day
@@ -174,18 +222,18 @@ test "a receiver that keeps only the last month doesn't grow in ten years" {
     expect receiver.pages.size <= month / page_size + 1
   }
 
-  expect handed_back == 5_212_800
+  expect handed_back == 5_212_800 and receiver.disputes.is_empty()
   expect receiver.span() == Span { first: 312_768_000, last: 315_359_940 }
   expect receiver.take_out(all_time).size == 43_200
 }
 
 // A run of up to 15 equal levels. There are few levels and ticks, so that runs overlap and
 // disagree.
-type Run { first_tick: u8, size: u8, is_high: Bool } where 1 <= size <= 15
+type Run { first_tick: u8, size: u8, level: Level } where 1 <= size <= 15 and -2 <= level <= 1
 type Edge = u32 where it < 900
 
 fn Run.readings(self) -> List<(Time, Level)> {
-  List.filled_by(@size, i => (Time((i + @first_tick) * 3), Level(Int(@is_high))))
+  List.filled_by(@size, i => (Time((i + @first_tick) * 3), @level))
 }
 
 test "the receiver agrees with a plain list of all that it heard" (
@@ -236,8 +284,10 @@ fn expect_agrees(receiver: Receiver, heard: [(Time, Level)], span: Span) {
   var series = List<Sample>(), gaps = List<Span>()
   for second in Int(span.first)..=span.last {
     time = Time(second)
-    if time % 3 != 0 { continue }
     levels = levels_at(heard, time)
+    expect receiver.dispute_at(time)
+      == if levels.sorted() is [lowest, .., highest] { Dispute { lowest, highest } } else { none }
+    if time % 3 != 0 { continue }
     expect receiver.is_disputed(time) == (levels.size > 1)
     series.push(Sample { time, level: if levels is [only] { only } else { none } })
     if levels.size == 1 { continue }

@@ -1,6 +1,6 @@
 // Runs both ends of the link for two days, with a reading each minute.
 import random
-import tidegauge { Level, Outbox, Reading, Receiver, Settings, Span, Time }
+import tidegauge { Dispute, Level, Outbox, Reading, Receiver, Settings, Span, Time }
 
 const settings = Settings {
   interval: 60,
@@ -110,4 +110,26 @@ test "one wild level doesn't cost the readings of the outage before it" {
   }
 
   expect receiver.gaps(first_day) == []
+}
+
+test "a clock set back further than the ring spans causes disputes, which show both levels" {
+  var outbox = Outbox(settings), receiver = Receiver(60), slot = [u8(0); 32]
+  for now in Time(0)..90_000 by 60 {
+    time = if now < 36_000 { now } else { now - 25_200 }
+    expect outbox.record(Reading { time, level: Level(now / 60) }) is none
+    if now % 300 != 0 { continue }
+    size = outbox.fill(edit slot, now)
+    receiver.receive(slot[..size])
+  }
+
+  for time in Time(0)..90_000 by 60 {
+    minute = Level(time / 60)
+    is_disputed = 10_800 <= time <= 35_940
+    expect receiver.is_disputed(time) == is_disputed
+    expect receiver.dispute_at(time)
+      == if is_disputed { Dispute { lowest: minute, highest: minute + 420 } } else { none }
+  }
+
+  expect receiver.dispute_at(10_800) == Dispute { lowest: 180, highest: 600 }
+  expect receiver.dispute_at(35_940) == Dispute { lowest: 599, highest: 1019 }
 }
