@@ -5,7 +5,7 @@ import ./image
 import ./marks
 import ./message
 import ./outbox { Outbox, RingTooShort, Store, owed_turn }
-import ./reading { Reading, Seconds, Time }
+import ./reading { Level, Reading, Seconds, Time }
 import ./receiver { Receiver, Span }
 import ./ring { Entry, Ring }
 import ./schedule
@@ -63,6 +63,60 @@ pub fn run(settings: Settings, steps: [Step]) -> Receiver? {
   }
 
   receiver
+}
+
+// ## A dispute shows what was heard
+
+// Gives a new receiver any bytes at all, in any order and with any repeats.
+pub fn hear(interval: Seconds, messages: [List<u8>]) -> Receiver {
+  // A dispute's ends were both heard for its time, and no level that was heard is outside them.
+  claim every time: Time {
+    if result.dispute_at(time) is some(dispute) {
+      was_heard(Reading { time, level: dispute.lowest }, interval, messages)
+        and was_heard(Reading { time, level: dispute.highest }, interval, messages)
+        and every level: Level {
+          if was_heard(Reading { time, level }, interval, messages) {
+            dispute.lowest <= level <= dispute.highest
+          }
+        }
+    }
+  }
+
+  // If two levels were heard for a time, neither passes for exact.
+  claim every a: Reading {
+    every b: Reading {
+      if a.time == b.time
+          and a.level != b.level
+          and was_heard(a, interval, messages)
+          and was_heard(b, interval, messages) {
+        result.level_at(a.time) is none and result.dispute_at(a.time) is not none
+      }
+    }
+  }
+
+  var receiver = Receiver(interval)
+  for done, bytes in messages {
+    invariant receiver.interval == interval
+    invariant every time: Time {
+      every level: Level {
+        is_heard = was_heard(Reading { time, level }, interval, messages[..done])
+        (if receiver.shows(time, level) { is_heard })
+          and if is_heard { receiver.takes_in(time, level) }
+      }
+    }
+
+    receiver.receive(bytes) catch _ {}
+  }
+
+  receiver
+}
+
+spec fn was_heard(reading: Reading, interval: Seconds, messages: [List<u8>]) -> Bool {
+  any bytes in messages {
+    message.decode(bytes) succeeds
+      and message.decode(bytes).interval == interval
+      and message.decode(bytes).readings.has(reading)
+  }
 }
 
 // ## An outage loses nothing

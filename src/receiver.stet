@@ -33,6 +33,9 @@ pub type Receiver {
       cell == :empty or (number * page_size + offset) * @interval <= u32.max_value()
     }
   }
+  // Just the disputed ticks have a dispute, and each has two different levels.
+  claim every tick: u32 { @disputes.has(tick) == (@cell(tick) is :disputed) }
+  claim every _, dispute in @disputes { dispute.lowest < dispute.highest }
 
 // A stretch of time, which includes both of its ends.
 pub data Span { first: Time, last: Time }
@@ -113,6 +116,28 @@ pub fn Receiver.receive(edit self, received: [u8]) fails Damaged | WrongInterval
     }
   }
 
+  // A dispute takes in every level that was heard, and each of its ends was heard.
+  claim if succeeds {
+    every reading in message.decode(received).readings { @takes_in(reading.time, reading.level) }
+  }
+
+  claim every time: Time {
+    every level: Level {
+      if (old self).takes_in(time, level) { @takes_in(time, level) }
+    }
+  }
+
+  claim if succeeds {
+    every time: Time {
+      every level: Level {
+        if @shows(time, level) {
+          (old self).shows(time, level)
+            or message.decode(received).readings.has(Reading { time, level })
+        }
+      }
+    }
+  }
+
   decoded = message.decode(received)
   if decoded.interval != @interval {
     fail WrongInterval { expected: @interval, found: decoded.interval }
@@ -127,6 +152,19 @@ spec fn Receiver.allows(self, time: Time, level: Level) -> Bool {
 
 pub spec fn Receiver.has_heard(self, time: Time) -> Bool {
   @level_at(time) is not none or @is_disputed(time)
+}
+
+// Whether this is the time's level, or an end of its dispute.
+pub spec fn Receiver.shows(self, time: Time, level: Level) -> Bool {
+  @level_at(time) == level
+    or (@dispute_at(time) is some(dispute)
+      and (level == dispute.lowest or level == dispute.highest))
+}
+
+// Whether this is the time's level, or within its dispute.
+pub spec fn Receiver.takes_in(self, time: Time, level: Level) -> Bool {
+  @level_at(time) == level
+    or (@dispute_at(time) is some(dispute) and dispute.lowest <= level <= dispute.highest)
 }
 
 fn Receiver.add(edit self, reading: Reading) {
@@ -175,6 +213,7 @@ pub fn Receiver.take_out(edit self, span: Span) -> List<Reading> {
   }
 
   claim every time: Time { @is_disputed(time) == (old self).is_disputed(time) }
+  claim every time: Time { @dispute_at(time) == (old self).dispute_at(time) }
   claim @interval == old @interval
 
   // Each level is either still there or handed back, and never both.
@@ -319,6 +358,9 @@ pub fn Receiver.is_disputed(self, time: Time) -> Bool {
 // Returns the lowest and the highest level heard for a disputed time, or none for any other time. A
 // level that was taken out before the dispute began doesn't count.
 pub fn Receiver.dispute_at(self, time: Time) -> Dispute? {
+  claim (result is not none) == @is_disputed(time)
+  claim if result is some(dispute) { dispute.lowest < dispute.highest and @level_at(time) is none }
+
   if time % @interval == 0 { @disputes.get(time / @interval) } else { none }
 }
 
