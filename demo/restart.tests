@@ -52,3 +52,27 @@ test "whatever its clock says, the gauge logs each refusal and uses each slot" (
     expect Log.lines.all(line => line.starts_with("the reading for {now} was refused: "))
   }
 }
+
+fn warning(store: Store) -> Text {
+  "the {store} store had no sound image, so a save may have been lost"
+}
+
+// Records 600 and saves to the first store, and then records 660 and saves to the second.
+fn saved_twice() -> Flash {
+  var flash = Flash {}
+  var gauge = start_up(edit flash)
+  for now in [Time(600), 660] {
+    _ = gauge.outbox.record(Reading { time: now, level: 100 })
+    gauge.save(edit flash)
+  }
+
+  flash
+}
+
+test "the keeper is told when the last save is passed over"
+    with Console = FakeStdout.new(), Log = FakeLog.new() {
+  var flash = saved_twice()
+  flash.stores[1][70] ^= 1
+  expect start_up(edit flash).outbox.unsent == 1
+  expect Log.lines == [warning(:second)]
+}
