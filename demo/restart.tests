@@ -76,3 +76,25 @@ test "the keeper is told when the last save is passed over"
   expect start_up(edit flash).outbox.unsent == 1
   expect Log.lines == [warning(:second)]
 }
+
+// Each starts at some byte of a store, which may be past the end of its image.
+type Damage = flip(u8) | erase_rest | cut_off
+
+test "the keeper is told just when either store has been spoiled, in any way" (
+  store: Store,
+  at: u8,
+  damage: Damage,
+) with Console = FakeStdout.new(), Log = FakeLog.new() {
+  var flash = saved_twice()
+  image = copy flash.read(store)[..tidegauge.store_size(if store == :first { 1 } else { 2 })]
+  edit bytes = flash.stores[Int(store)]
+  match damage {
+    :flip(bits) => bytes[at] ^= bits
+    :erase_rest => bytes[at..].fill(255)
+    :cut_off => bytes.truncate(at)
+  }
+
+  is_spoiled = not bytes.starts_with(image)
+  _ = start_up(edit flash)
+  expect Log.lines == if is_spoiled { [warning(store)] } else { [] }
+}
