@@ -48,6 +48,8 @@
 22. A disputed time shows the lowest and the highest level heard for it, in whatever order they came
     and however often. That leaves out a level that was taken out before the dispute began. No other
     time shows any.
+23. Restoring never passes over an unsound store in silence. When it succeeds, it says whether the
+    other store had a sound image, and the example gauge tells its keeper if not.
 
 ## Other rules
 - `slot_period` has no default. The outbox believes it, and doesn't check it against the calls of

@@ -21,6 +21,10 @@ fn start_up(edit flash: Flash) -> Gauge {
     return Gauge { outbox: Outbox(settings), next_store: :first }
   }
 
+  if not restored.is_other_sound {
+    Log.line("the {restored.store.other()} store had no sound image, so a save may have been lost")
+  }
+
   for reading in restored.lost { Log.line("the reading for {reading.time} was never sent") }
   Console.print(
     "Restored {restored.outbox.entries().size} readings from the {restored.store} store."

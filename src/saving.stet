@@ -70,6 +70,10 @@ pub data Restored {
   // The store that had the image. The next save has to go to the other.
   store: Store,
 
+  // Whether the other store had a sound image too. If not, it may have had a later save, which is
+  // lost. Its bytes can't show that, and it may just never have been written.
+  is_other_sound: Bool,
+
   // The readings that were never sent, and that the new ring has no room for, in the order
   // recorded.
   lost: List<Reading>,
@@ -94,7 +98,7 @@ pub fn Outbox.restore(first: [u8], second: [u8], settings: Settings) -> Restored
     fails RingTooShort | NoSoundImage | IntervalChanged {
   claim if settings.capacity < schedule.min_capacity(settings) {
     fails RingTooShort
-  } else if last_saved(first, second) is some((saved, store)) {
+  } else if last_saved(first, second) is some((saved, store, _)) {
     if saved.state.interval != settings.interval {
       fails IntervalChanged
     } else {
@@ -110,19 +114,24 @@ pub fn Outbox.restore(first: [u8], second: [u8], settings: Settings) -> Restored
     fails NoSoundImage
   }
 
+  // No store that isn't sound is passed over in silence.
+  claim if succeeds {
+    result.is_other_sound == (image.load(first) is not none and image.load(second) is not none)
+  }
+
   // A SortedMap panics at 2^48 keys, but there are only 2^32 times to put in it.
   claim never panics except [sorted.SortedMap.count_one_more]
   claim terminates
 
   check_capacity(settings)
-  (saved, store) = last_saved(first, second) else fail NoSoundImage {}
+  (saved, store, is_other_sound) = last_saved(first, second) else fail NoSoundImage {}
   if saved.state.interval != settings.interval {
     fail IntervalChanged { saved: saved.state.interval, wanted: settings.interval }
   }
 
   leaving = saved.entries[..leaving_count(saved, settings)]
   lost = leaving.filter(entry => entry.sends == 0).map(entry => entry.reading)
-  Restored { outbox: resume(saved, settings), store, lost }
+  Restored { outbox: resume(saved, settings), store, is_other_sound, lost }
 }
 
 // Whether this outbox has the newest of an image's readings that fit, and has counted the others.
@@ -144,23 +153,25 @@ spec fn Outbox.resumes(self, saved: Image, settings: Settings) -> Bool {
         }
 }
 
-fn last_saved(first: [u8], second: [u8]) -> (Image, Store)? {
+// Returns the image to go on from, its store, and whether the other store is sound too.
+fn last_saved(first: [u8], second: [u8]) -> (Image, Store, Bool)? {
   claim (result is none) == (image.load(first) is none and image.load(second) is none)
-  claim if result is some((saved, store)) {
+  claim if result is some((saved, store, is_other_sound)) {
     image.load(if store == :first { first } else { second }) == saved
+      and is_other_sound == (image.load(if store == :first { second } else { first }) is not none)
   }
 
   // Of two saves in a row, the later wins. In a tie, the first store does.
   claim if image.load(first) is some(a)
       and image.load(second) is some(b)
-      and result is some((_, store)) {
+      and result is some((_, store, _)) {
     (if b.number == a.number +% 1 { store == :second })
       and if a.number == b.number or a.number == b.number +% 1 { store == :first }
   }
 
-  in_first = image.load(first) else return (try image.load(second), :second)
-  in_second = image.load(second) else return (in_first, :first)
-  if in_second.is_after(in_first) { (in_second, :second) } else { (in_first, :first) }
+  in_first = image.load(first) else return (try image.load(second), :second, false)
+  in_second = image.load(second) else return (in_first, :first, false)
+  if in_second.is_after(in_first) { (in_second, :second, true) } else { (in_first, :first, true) }
 }
 
 // How many of the oldest readings the new ring has no room for.

@@ -143,6 +143,34 @@ test "the last whole save is restored, whatever the times of its readings" {
   }
 }
 
+// Returns the store that's used, whether the other was sound, and the readings' times.
+fn outcome(first: [u8], second: [u8]) -> (Store, Bool, List<Time>) {
+  restored = Outbox.restore(first, second, usual)
+  (restored.store, restored.is_other_sound, times(restored.outbox))
+}
+
+fn with_bit_flipped(take store: List<u8>) -> List<u8> {
+  store[70] ^= 1
+  store
+}
+
+test "restoring says whether the other store was sound" {
+  var outbox = Outbox(usual), first = erased(usual), second = erased(usual)
+  keep(edit outbox, 600, level: 100)
+  _ = outbox.save(edit first)
+  keep(edit outbox, 660, level: 101)
+  half = outbox.save(edit second) / 2
+  expect outcome(first, second) == (:second, true, [600, 660])
+
+  half_written = second[..half] + erased(usual)[half..]
+  for spoiled in [with_bit_flipped(second), half_written, erased(usual), []] {
+    expect outcome(first, spoiled) == (:first, false, [600])
+  }
+
+  expect outcome(with_bit_flipped(first), second) == (:second, false, [600, 660])
+  expect outcome(second, second) == (:first, true, [600, 660])
+}
+
 // The power often fails again in the first save after a restart, so a store can hold the remains of
 // several images, some with the same number.
 test "through many power cuts, a gauge goes on as it would have from its last whole save" (
