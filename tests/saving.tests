@@ -171,6 +171,41 @@ test "restoring says whether the other store was sound" {
   expect outcome(second, second) == (:first, true, [600, 660])
 }
 
+test "the later save is restored, though those between them were never written" {
+  var outbox = Outbox(usual), older = erased(usual), newer = erased(usual)
+  keep(edit outbox, 600, level: 100)
+  _ = outbox.save(edit older)
+  keep(edit outbox, 660, level: 101)
+  for _ in 0..each(1, 1000) { _ = image_of(edit outbox) }
+  keep(edit outbox, 720, level: 102)
+  _ = outbox.save(edit newer)
+  expect outcome(older, newer) == (:second, true, [600, 660, 720])
+  expect outcome(newer, older) == (:first, true, [600, 660, 720])
+}
+
+// Returns an image as it would be if its save had this number.
+fn renumbered(take image: List<u8>, number: u64) -> List<u8> {
+  end = image.size - 16
+  image.store_le64(10, number)
+  image.store_le64(end, crc.crc64(0, image[..end]))
+  image.store_le64(end + 8, number)
+  image
+}
+
+type SavesApart = u64 where 0 < it < u64(1) << 63
+
+test "the later save is restored, however far apart they are, and wherever the count goes round" (
+  number: u64,
+  apart: SavesApart,
+) {
+  var outbox = Outbox(small_ring)
+  older = renumbered(image_of(edit outbox), number)
+  keep(edit outbox, 600)
+  newer = renumbered(image_of(edit outbox), number +% apart)
+  expect outcome(older, newer) == (:second, true, [600])
+  expect outcome(newer, older) == (:first, true, [600])
+}
+
 // The power often fails again in the first save after a restart, so a store can hold the remains of
 // several images, some with the same number.
 test "through many power cuts, a gauge goes on as it would have from its last whole save" (
