@@ -30,6 +30,7 @@
     messages, byte for byte, and the same refusals, returned readings and counts.
 11. A power cut at any byte of a write restores that save or the one before it, never a mixture.
     Which was saved last goes by the order of saves, through any restarts, and never by a clock.
+    Restoring uses the sound image that was saved last, however many saves apart the two are.
 12. No bytes make restoring crash or hang, or give an outbox that breaks its rules.
 13. Saving never allocates, and changes nothing that's later sent. It needs at most 24 bytes for
     each reading of `capacity`, plus 128, and less room than it needs is refused with nothing changed.
@@ -78,5 +79,7 @@
   even if neither is sound.
 - A margin that's still to come from before a restore runs its full length, even if a new sudden
   change with a shorter `sudden_margin` comes in the middle of it.
+- The count of saves goes round at 2⁶⁴, so the later of two saves is the one that's ahead by less than
+  2⁶³. No gauge gets that far ahead.
 - An image isn't sound if a count in it has run out: a reading has been sent 2³² − 1 times, or
   `cut_short` has no room to count all of its readings. No gauge gets there in 136 years.

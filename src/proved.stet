@@ -4,7 +4,7 @@
 import ./image
 import ./marks
 import ./message
-import ./outbox { Outbox, RingTooShort, Store, owed_turn }
+import ./outbox { Outbox, RingTooShort, Store, owed_turn, saves_since }
 import ./reading { Level, Reading, Seconds, Time }
 import ./receiver { Receiver, Span }
 import ./ring { Entry, Ring }
@@ -334,9 +334,11 @@ pub fn restarts_unchanged(
   require outbox.settings.capacity >= schedule.min_capacity(outbox.settings)
   proved require image.has_counts_left(outbox.state(), outbox.ring.list())
 
-  // If the other store is sound, it has the image that the outbox was last saved as or restored
-  // from.
-  proved require if image.load(other) is some(before) { before.number == outbox.save_number }
+  // If the other store is sound, it has an earlier save of this outbox. Any number of writes may
+  // have failed since, short of half the count's range.
+  proved require if image.load(other) is some(before) {
+    saves_since(before.number, outbox.save_number) + 1 < 1 << 63
+  }
 
   // The new image is chosen, and has all that the outbox had.
   claim succeeds and result

@@ -161,17 +161,22 @@ fn last_saved(first: [u8], second: [u8]) -> (Image, Store, Bool)? {
       and is_other_sound == (image.load(if store == :first { second } else { first }) is not none)
   }
 
-  // Of two saves in a row, the later wins. In a tie, the first store does.
+  // Of two saves, the later wins, however many came between. In a tie, the first store does.
   claim if image.load(first) is some(a)
       and image.load(second) is some(b)
       and result is some((_, store, _)) {
-    (if b.number == a.number +% 1 { store == :second })
-      and if a.number == b.number or a.number == b.number +% 1 { store == :first }
+    (if 0 < saves_since(a.number, b.number) < 1 << 63 { store == :second })
+      and if saves_since(b.number, a.number) < 1 << 63 { store == :first }
   }
 
   in_first = image.load(first) else return (try image.load(second), :second, false)
   in_second = image.load(second) else return (in_first, :first, false)
   if in_second.is_after(in_first) { (in_second, :second, true) } else { (in_first, :first, true) }
+}
+
+// How many saves it takes to get from one number to the other, as the count goes round.
+internal spec fn saves_since(earlier: u64, later: u64) -> Int {
+  Int(later) - earlier + if later < earlier { 1 << 64 } else { 0 }
 }
 
 // How many of the oldest readings the new ring has no room for.
