@@ -111,3 +111,7 @@ A false alarm:
 21. **A `now` that restarts from 0 makes `cut_short` jump.** One such restart, at 36,900, raised it to
     183, with no outage and no reading lost. That's more than the 120 readings that were still waiting
     for a repeat.
+
+## Since those reviews
+Gaps 4, 13 and 14, and the gap in the checks, are closed. For 6 and 12, the owner decided that a
+dispute is never forgotten and stays missing, and `dispute_at` now shows its lowest and highest levels.
