@@ -1,4 +1,4 @@
-// Tries rules 8 and 9 of NOTES.md, on rings that are accepted but may still be too short.
+// Tries rule 6 of NOTES.md, on rings that are accepted but may still be too short.
 import tidegauge { Level, Outbox, Reading, Receiver, RingTooShort, Settings, Span, Time }
 
 const usual = Settings { interval: 60, capacity: 125, sudden_change: 50, slot_period: 300 }

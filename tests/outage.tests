@@ -1,4 +1,4 @@
-// Tries rule 5 of NOTES.md at its edge: the smallest ring that's accepted outlasts the outage, and
+// Tries rule 4 of NOTES.md at its edge: the smallest ring that's accepted outlasts the outage, and
 // one that's a reading smaller doesn't.
 import random
 import tidegauge { Outbox, Reading, Receiver, RingTooShort, Settings, Span, Time }

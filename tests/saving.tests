@@ -1,4 +1,4 @@
-// Tries rules 8 to 15 and 23 of NOTES.md, on an outbox that's saved and restored.
+// Tries rules 6 to 12 of NOTES.md, on an outbox that's saved and restored.
 import crc
 import random
 import tidegauge {
