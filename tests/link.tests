@@ -1,34 +1,20 @@
 // Runs both ends of the link for two days, with a reading each minute.
 import random
-import tidegauge { Dispute, Level, Outbox, Reading, Receiver, Settings, Span, Time }
+import tidegauge { Dispute, Level, Outbox, Reading, Receiver, Seconds, Settings, Span, Time }
+import ./gauge { Step, Timetable, Transmission, deliver, run, usual }
 
-const settings = Settings {
-  interval: 60,
-  capacity: 360,
-  sudden_change: 50,
-  slot_period: 300,
-  outage: 2 * 60 * 60,
-}
-
+const two_days = 2 * 24 * 60 * 60
 const first_day = Span { first: 0, last: 24 * 60 * 60 - 1 }
 const surge_minute = 700
-
-data Transmission { minute: Int, bytes: List<u8> }
 
 fn true_level(minute: Int) -> Level {
   Level((minute % 744 - 372).abs() * 9 + if minute >= surge_minute { 400 } else { 0 })
 }
 
 fn transmissions(slot_size: Size, slot_minutes: Int) -> List<Transmission> {
-  var outbox = Outbox(settings), slot = List.filled(slot_size, u8(0)), sent = List<Transmission>()
-  for minute in 0..2 * 24 * 60 {
-    expect outbox.record(Reading { time: Time(minute * 60), level: true_level(minute) }) is none
-    if minute % slot_minutes != 0 { continue }
-    size = outbox.fill(edit slot, Time(minute * 60))
-    sent.push(Transmission { minute, bytes: slot[..size] })
-  }
-
-  sent
+  var outbox = Outbox(usual)
+  timetable = Timetable { until: two_days, slot_period: Seconds(slot_minutes * 60) }
+  run(edit outbox, timetable.steps(time => true_level(time / 60)), slot_size)
 }
 
 // Returns the minutes at which one minute's reading was sent.
@@ -37,27 +23,19 @@ fn minutes_sent(sent: [Transmission], minute: Int) -> List<Int> {
     .filter(
       each => tidegauge.decode(each.bytes).readings.any(reading => reading.time == minute * 60)
     )
-    .map(each => each.minute)
+    .map(each => Int(each.time) / 60)
 }
 
 test "an outage of the planned length loses nothing, whenever it starts" {
   sent = transmissions(each(26, 64), 5)
   for start in 0..26 * 60 by 5 {
-    var receiver = Receiver(60)
-    for each in sent {
-      if not (start <= each.minute < start + 120) { receiver.receive(each.bytes) }
-    }
-
+    receiver = deliver(sent, time => start <= time / 60 < start + 120)
     expect receiver.gaps(first_day).is_empty()
   }
 }
 
 test "an outage that's longer than the ring leaves one gap" {
-  var receiver = Receiver(60)
-  for each in transmissions(999, 5) {
-    if not (100 < each.minute < 600) { receiver.receive(each.bytes) }
-  }
-
+  receiver = deliver(transmissions(999, 5), time => 100 < time / 60 < 600)
   expect receiver.gaps(first_day) == [Span { first: 101 * 60, last: 240 * 60 }]
 }
 
@@ -100,28 +78,24 @@ test "whatever is lost, damaged, doubled or reordered, the series is exact or mi
 test "one wild level doesn't cost the readings of the outage before it" {
   var outbox =
     Outbox(Settings { interval: 300, capacity: 288, sudden_change: 250, slot_period: 300 })
-  var receiver = Receiver(300), slot = [u8(0); tidegauge.min_slot_size]
-  for minute in 0..2 * 24 * 60 by 5 {
-    now = Time(minute * 60)
-    level = if minute == 720 { i32.max_value() } else { 2000 }
-    expect outbox.record(Reading { time: now, level }) is none
-    size = outbox.fill(edit slot, now)
-    if not (600 <= minute < 720) { receiver.receive(slot[..size]) }
-  }
+  steps = Timetable { until: two_days, interval: 300 }.steps(time => if time == 720 * 60 {
+    i32.max_value()
+  } else {
+    2000
+  })
 
+  sent = run(edit outbox, steps, tidegauge.min_slot_size)
+  receiver = deliver(sent, time => 600 <= time / 60 < 720, interval: 300)
   expect receiver.gaps(first_day) == []
 }
 
 test "a clock set back further than the ring spans causes disputes, which show both levels" {
-  var outbox = Outbox(settings), receiver = Receiver(60), slot = [u8(0); 32]
-  for now in Time(0)..90_000 by 60 {
-    time = if now < 36_000 { now } else { now - 25_200 }
-    expect outbox.record(Reading { time, level: Level(now / 60) }) is none
-    if now % 300 != 0 { continue }
-    size = outbox.fill(edit slot, now)
-    receiver.receive(slot[..size])
+  var outbox = Outbox(usual), steps = Timetable { until: 90_000 }.steps(time => Level(time / 60))
+  for edit step in steps {
+    if edit step is :record(reading) and reading.time >= 36_000 { reading.time -= 25_200 }
   }
 
+  receiver = deliver(run(edit outbox, steps, slot_size: 32), _ => false)
   for time in Time(0)..90_000 by 60 {
     minute = Level(time / 60)
     is_disputed = 10_800 <= time <= 35_940

@@ -1,20 +1,17 @@
 // Tries rule 4 of NOTES.md at its edge: the smallest ring that's accepted outlasts the outage, and
 // one that's a reading smaller doesn't.
 import random
-import tidegauge { Outbox, Reading, Receiver, RingTooShort, Settings, Span, Time }
+import tidegauge { Outbox, RingTooShort, Settings, Span, Time }
+import ./gauge { Timetable, Transmission, deliver, run, usual }
 
-// A gauge in calm water. `phase` is the time of its first slot, and `is_slot_first` says which goes
-// first when a slot and a reading fall in the same second. The slot at `late_slot` is a second
-// late.
+// A gauge in calm water. `first_slot`, `is_slot_first` and `late_slot` are for its Timetable.
 data Gauge {
   settings: Settings,
-  phase: Int = 0,
+  first_slot: Int = 0,
   is_slot_first: Bool = false,
   late_slot: Int? = none,
   slot_size: Size,
 }
-
-data Transmission { time: Int, bytes: List<u8> }
 
 fn smallest_ring(settings: Settings) -> Size {
   _ = Outbox(Settings { ..settings, capacity: 1 }) catch RingTooShort(e) { return e.min_capacity }
@@ -24,19 +21,17 @@ fn smallest_ring(settings: Settings) -> Size {
 fn Gauge.transmissions(self, until: Int) -> List<Transmission> {
   // Understating the period gets a ring past the check, so that we can see what it would lose.
   var outbox = Outbox(Settings { ..@settings, slot_period: 1 })
-  var slot = List.filled(@slot_size, u8(0)), sent = List<Transmission>(), next_reading = 0
-  for planned in @phase..until by Int(@settings.slot_period) {
-    now = planned + Int(@late_slot == planned)
-    while next_reading < now or (next_reading == now and not @is_slot_first) {
-      _ = outbox.record(Reading { time: Time(next_reading), level: 0 })
-      next_reading += @settings.interval
-    }
-
-    size = outbox.fill(edit slot, Time(now))
-    if size > 0 { sent.push(Transmission { time: now, bytes: slot[..size] }) }
+  timetable = Timetable {
+    until,
+    interval: @settings.interval,
+    slot_period: @settings.slot_period,
+    first_slot: @first_slot,
+    is_slot_first: @is_slot_first,
+    late_slot: @late_slot,
   }
 
-  sent
+  // A slot that comes before the first reading has nothing to send.
+  run(edit outbox, timetable.steps(_ => 0), @slot_size).filter(each => not each.bytes.is_empty())
 }
 
 fn gaps_after_outage(
@@ -45,12 +40,7 @@ fn gaps_after_outage(
   start: Int,
   span: Span,
 ) -> List<Span> {
-  var receiver = Receiver(settings.interval)
-  for each in sent {
-    if not (start <= each.time < start + settings.outage) { receiver.receive(each.bytes) }
-  }
-
-  receiver.gaps(span)
+  deliver(sent, time => start <= time < start + settings.outage, settings.interval).gaps(span)
 }
 
 // Whether an outage of the planned length can lose a reading. It tries one at each slot, until the
@@ -68,7 +58,7 @@ fn Gauge.can_lose_a_reading(self) -> Bool {
   })
 }
 
-fn expect_exact_edge(settings: Settings, phase: Int, is_slot_first: Bool) {
+fn expect_exact_edge(settings: Settings, first_slot: Int, is_slot_first: Bool) {
   capacity = smallest_ring(settings)
   expect Outbox(Settings { ..settings, capacity }) succeeds
 
@@ -76,7 +66,13 @@ fn expect_exact_edge(settings: Settings, phase: Int, is_slot_first: Bool) {
   // repeat that's late.
   per_slot = Int(settings.slot_period).ceil_div(settings.interval)
   slot_size = max(tidegauge.min_slot_size, 13 + 2 * per_slot)
-  gauge = Gauge { settings: Settings { ..settings, capacity }, phase, is_slot_first, slot_size }
+  gauge = Gauge {
+    settings: Settings { ..settings, capacity },
+    first_slot,
+    is_slot_first,
+    slot_size,
+  }
+
   expect not gauge.can_lose_a_reading()
 
   // A smaller ring loses a reading even if every slot has room for all of it. One that doesn't span
@@ -86,8 +82,6 @@ fn expect_exact_edge(settings: Settings, phase: Int, is_slot_first: Bool) {
   expect Outbox(smaller) fails RingTooShort { min_capacity: capacity }
   expect Gauge { ..gauge, settings: smaller, slot_size: 20 + capacity }.can_lose_a_reading()
 }
-
-const usual = Settings { interval: 60, capacity: 1, sudden_change: 50, slot_period: 300 }
 
 // Returns the first and last minute of each gap, if the messages of minutes 200 to 315 are lost.
 fn minutes_lost(capacity: tidegauge.Capacity) -> List<(Int, Int)> {
@@ -105,7 +99,7 @@ test "with a slot every five minutes, a reading each minute needs a ring of 125"
     min_capacity: 125,
   }
 
-  expect_exact_edge(usual, phase: each(0, 1, 59), is_slot_first: each(false, true))
+  expect_exact_edge(usual, first_slot: each(0, 1, 59), is_slot_first: each(false, true))
 }
 
 test "a slot that's a second late needs the longer ring for uneven slots" {
@@ -132,9 +126,9 @@ test "the smallest ring is exact for every short interval, period and outage" {
           outage: u32(outage),
         }
 
-        for phase in 0..period {
-          expect_exact_edge(settings, phase, is_slot_first: false)
-          expect_exact_edge(settings, phase, is_slot_first: true)
+        for first_slot in 0..period {
+          expect_exact_edge(settings, first_slot, is_slot_first: false)
+          expect_exact_edge(settings, first_slot, is_slot_first: true)
         }
       }
     }

@@ -5,19 +5,9 @@ import tidegauge {
   Damaged, IntervalChanged, Level, NoSoundImage, Outbox, Reading, Receiver, RingTooShort, Settings,
   Span, Store, StoreTooSmall, Time,
 }
+import ./gauge { Step, Timetable, Transmission, deliver, keep, run, small_ring, transmit, usual }
 
-const usual = Settings { interval: 60, capacity: 360, sudden_change: 50, slot_period: 300 }
-const small_ring = Settings { ..usual, capacity: 8, outage: 120, slot_period: 60 }
-
-fn keep(edit outbox: Outbox, time: Time, level: Level = 100) {
-  expect outbox.record(Reading { time, level }) is none
-}
-
-fn transmit(edit outbox: Outbox, now: Time, slot_size: Size = 32) -> List<u8> {
-  var slot = List.filled(slot_size, u8(0))
-  size = outbox.fill(edit slot, now)
-  copy slot[..size]
-}
+const ring_of_8 = small_ring(8)
 
 fn erased(settings: Settings) -> List<u8> {
   List.filled(tidegauge.store_size(settings.capacity), u8(255))
@@ -46,7 +36,7 @@ test "even an empty ring is refused less room than a full one needs" {
 }
 
 test "saving changes nothing that's sent" {
-  var outbox = Outbox(small_ring), unsaved = Outbox(small_ring)
+  var outbox = Outbox(ring_of_8), unsaved = Outbox(ring_of_8)
   for now in Time(0)..1200 by 60 {
     keep(edit outbox, now)
     keep(edit unsaved, now)
@@ -72,8 +62,9 @@ fn times_in(message: [u8]) -> List<Time> {
   tidegauge.decode(message).readings.map(reading => reading.time)
 }
 
-fn level_at(time: Time) -> Level {
-  if time < 18_000 { 2000 } else { 2400 }
+// 1,000 readings, with a sudden change at 18,000.
+fn long_run() -> List<Step> {
+  Timetable { until: 60_000 }.steps(time => if time < 18_000 { 2000 } else { 2400 })
 }
 
 // ## The same settings
@@ -87,25 +78,21 @@ test "an empty outbox is restored empty" {
 
 test "a restart after every call changes no message, so an outage still loses nothing" {
   set_time_limit(120s)
-  var outbox = Outbox(usual), unsaved = Outbox(usual), receiver = Receiver(60)
-  for now in Time(0)..60_000 by 60 {
-    keep(edit unsaved, now, level_at(now))
-    keep(edit outbox, now, level_at(now))
+  var outbox = Outbox(usual), unsaved = Outbox(usual), sent = List<Transmission>()
+  for step in long_run() {
+    sent += run(edit outbox, [step], slot_size: 32)
     restart(edit outbox, usual)
-    if now % 300 != 0 { continue }
-
-    message = transmit(edit outbox, now)
-    restart(edit outbox, usual)
-    expect message == transmit(edit unsaved, now)
-    if not (18_000 <= now < 25_200) { receiver.receive(message) }
   }
 
+  expect sent == run(edit unsaved, long_run(), slot_size: 32)
   expect outbox.cut_short == 0
+
+  receiver = deliver(sent, time => 18_000 <= time < 25_200)
   expect receiver.gaps(Span { first: 0, last: 54_000 }).is_empty()
 }
 
 test "the same settings add no mark, though two readings have become neighbors" {
-  settings = Settings { ..small_ring, capacity: 3, sudden_margin: 1 }
+  settings = Settings { ..ring_of_8, capacity: 3, sudden_margin: 1 }
   var outbox = Outbox(settings)
   keep(edit outbox, 60)
   keep(edit outbox, 0)
@@ -121,12 +108,12 @@ test "the same settings add no mark, though two readings have become neighbors" 
 // ## Two stores
 
 test "the last whole save is restored, whatever the times of its readings" {
-  var outbox = Outbox(small_ring), first = erased(small_ring), second = erased(small_ring)
+  var outbox = Outbox(ring_of_8), first = erased(ring_of_8), second = erased(ring_of_8)
   keep(edit outbox, 600, level: 100)
   _ = outbox.save(edit first)
   keep(edit outbox, 660, level: 101)
   _ = outbox.save(edit second)
-  var restored = Outbox.restore(first, second, small_ring)
+  var restored = Outbox.restore(first, second, ring_of_8)
   expect restored.store == :second and times(restored.outbox) == [600, 660]
 
   before = first
@@ -134,7 +121,7 @@ test "the last whole save is restored, whatever the times of its readings" {
   size = restored.outbox.save(edit first)
   for written in 0..=size {
     torn = first[..written] + before[written..]
-    restored = Outbox.restore(torn, second, small_ring)
+    restored = Outbox.restore(torn, second, ring_of_8)
     if torn == first {
       expect restored.store == :first and times(restored.outbox) == [600, 660, 60]
     } else {
@@ -198,7 +185,7 @@ test "the later save is restored, however far apart they are, and wherever the c
   number: u64,
   apart: SavesApart,
 ) {
-  var outbox = Outbox(small_ring)
+  var outbox = Outbox(ring_of_8)
   older = renumbered(image_of(edit outbox), number)
   keep(edit outbox, 600)
   newer = renumbered(image_of(edit outbox), number +% apart)
@@ -211,8 +198,8 @@ test "the later save is restored, however far apart they are, and wherever the c
 test "through many power cuts, a gauge goes on as it would have from its last whole save" (
   seed: u64,
 ) {
-  var rng = random.new(seed), outbox = Outbox(small_ring)
-  var stores = [erased(small_ring), erased(small_ring)], last_store = Store.first
+  var rng = random.new(seed), outbox = Outbox(ring_of_8)
+  var stores = [erased(ring_of_8), erased(ring_of_8)], last_store = Store.first
   _ = outbox.save(edit stores[0])
 
   // These two are only ever copied, and never restored.
@@ -238,7 +225,7 @@ test "through many power cuts, a gauge goes on as it would have from its last wh
     }
 
     if not is_cut { continue }
-    restored = Outbox.restore(stores[0], stores[1], small_ring)
+    restored = Outbox.restore(stores[0], stores[1], ring_of_8)
     expect restored.store == last_store and restored.lost.is_empty()
     outbox = restored.outbox
     twin = last_saved
@@ -315,10 +302,9 @@ test "an older image isn't tried when the last has another interval" {
 // `cut_short` before that, after it and at the end.
 fn counts_if_lengthened_at(time: Time?) -> List<u64> {
   var outbox = Outbox(Settings { ..usual, capacity: 125 }), counts = List<u64>()
-  for now in Time(0)..60_000 by 60 {
-    keep(edit outbox, now, level_at(now))
-    if now % 300 == 0 { _ = transmit(edit outbox, now, slot_size: 26) }
-    if now != time { continue }
+  for step in long_run() {
+    _ = run(edit outbox, [step], slot_size: 26)
+    if not (step is :fill(now) and now == time) { continue }
     counts.push(outbox.cut_short)
     restart(edit outbox, usual)
     counts.push(outbox.cut_short)
@@ -334,7 +320,7 @@ test counts_if_lengthened_at {
 }
 
 test "a shorter ring hands back its oldest readings, or counts them by the new outage" {
-  var outbox = Outbox(small_ring)
+  var outbox = Outbox(ring_of_8)
   keep(edit outbox, 0, level: 100)
   _ = transmit(edit outbox, 0)
   keep(edit outbox, 60, level: 101)
@@ -342,18 +328,18 @@ test "a shorter ring hands back its oldest readings, or counts them by the new o
   for minute in 2..=6 { keep(edit outbox, Time(60 * minute), Level(100 + minute)) }
   image = image_of(edit outbox)
 
-  var restored = Outbox.restore(image, [], Settings { ..small_ring, capacity: 3 })
+  var restored = Outbox.restore(image, [], Settings { ..ring_of_8, capacity: 3 })
   expect restored.lost == [Reading { time: 120, level: 102 }, Reading { time: 180, level: 103 }]
   expect restored.outbox.cut_short == 1
   expect times_in(transmit(edit restored.outbox, 360)) == [240, 300, 360]
 
-  restored = Outbox.restore(image, [], Settings { ..small_ring, capacity: 4, outage: 180 })
+  restored = Outbox.restore(image, [], Settings { ..ring_of_8, capacity: 4, outage: 180 })
   expect restored.lost == [Reading { time: 120, level: 102 }]
   expect restored.outbox.cut_short == 2
 }
 
 test "a new sudden_change adds marks and a margin, and takes none away" {
-  settings = Settings { ..small_ring, sudden_margin: 2 }
+  settings = Settings { ..ring_of_8, sudden_margin: 2 }
   var outbox = Outbox(settings)
   for time in [Time(0), 60, 120] { keep(edit outbox, time) }
   keep(edit outbox, 180, level: 130)
@@ -368,10 +354,10 @@ test "a new sudden_change adds marks and a margin, and takes none away" {
 }
 
 test "a further sudden change doesn't shorten a margin from before the restart" {
-  var outbox = Outbox(Settings { ..small_ring, sudden_margin: 4 })
+  var outbox = Outbox(Settings { ..ring_of_8, sudden_margin: 4 })
   keep(edit outbox, 0)
   keep(edit outbox, 60, level: 200)
-  restart(edit outbox, Settings { ..small_ring, sudden_margin: 1 })
+  restart(edit outbox, Settings { ..ring_of_8, sudden_margin: 1 })
   for time in Time(120)..=300 by 60 { keep(edit outbox, time, level: 300) }
   expect sudden_times(outbox) == [0, 60, 120, 180, 240]
 }
