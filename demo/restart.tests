@@ -1,4 +1,5 @@
 import system { FakeLog, FakeStdout }
+import /tests/tamper
 
 test "the power cut only costs the reading that was being saved" {
   var stdout = FakeStdout.new()
@@ -72,7 +73,7 @@ fn saved_twice() -> Flash {
 test "the keeper is told when the last save is passed over"
     with Console = FakeStdout.new(), Log = FakeLog.new() {
   var flash = saved_twice()
-  flash.stores[1][70] ^= 1
+  flash.stores[1][tamper.level(0)] ^= 1
   expect start_up(edit flash).outbox.unsent == 1
   expect Log.lines == [warning(:second)]
 }

@@ -1,4 +1,5 @@
 import codec
+import /tests/tamper
 
 const usual = State {
   interval: 60,
@@ -78,30 +79,27 @@ test "an image that's cut short, or has any one byte changed, isn't sound" {
 }
 
 // Whether the usual image is sound once a byte is changed, and its checksum is made to match.
-fn is_accepted_with(at: Size, byte: u8) -> Bool {
-  var bytes = written([sent, unsent])
-  bytes[at] = byte
-  bytes.store_le64(bytes.size - 16, crc.crc64(0, bytes[..bytes.size - 16]))
-  load(bytes) is not none
+fn is_accepted_with(at: Int, byte: u8) -> Bool {
+  load(tamper.forged(written([sent, unsent]), at, [byte])) is not none
 }
 
 test is_accepted_with {
-  58, 9   => true   // Another `cut_short`.
-  0, 'T'  => false  // Another format.
-  8, 60   => false  // An interval, where a message has it.
-  9, 0    => false  // Other versions.
-  9, 2    => false
-  18, 3   => false  // More readings than there are bytes for.
-  24, 255 => false
-  25, 255 => false
-  26, 0   => false  // Settings of 0.
-  30, 0   => false
-  34, 0   => false
-  41, 255 => false  // Margins that no setting allows.
-  49, 255 => false
-  50, 2   => false  // The sweep is past the last reading.
-  57, 255 => false
-  107, 2  => false  // A mark is neither 0 nor 1.
+  tamper.cut_short, 9            => true
+  tamper.name, 'T'               => false
+  tamper.zero, 60                => false  // An interval, where a message has it.
+  tamper.version, 0              => false
+  tamper.version, 2              => false
+  tamper.count, 3                => false  // More readings than there are bytes for.
+  tamper.count + 6, 255          => false
+  tamper.count + 7, 255          => false
+  tamper.interval, 0             => false
+  tamper.sudden_change, 0        => false
+  tamper.sudden_margin, 0        => false
+  tamper.sudden_margin + 7, 255  => false  // Margins that no setting allows.
+  tamper.margin_left + 7, 255    => false
+  tamper.sweep_position, 2       => false  // It's past the last reading.
+  tamper.sweep_position + 7, 255 => false
+  tamper.mark(1), 2              => false  // It's neither 0 nor 1.
 }
 
 fn is_accepted(entries: [Entry], state: State = usual) -> Bool {

@@ -1,11 +1,11 @@
 // Tries rules 6 to 12 of NOTES.md, on an outbox that's saved and restored.
-import crc
 import random
 import tidegauge {
   Damaged, IntervalChanged, Level, NoSoundImage, Outbox, Reading, Receiver, RingTooShort, Settings,
   Span, Store, StoreTooSmall, Time,
 }
 import ./gauge { Step, Timetable, Transmission, deliver, keep, run, small_ring, transmit, usual }
+import ./tamper
 
 const ring_of_8 = small_ring(8)
 
@@ -137,7 +137,7 @@ fn outcome(first: [u8], second: [u8]) -> (Store, Bool, List<Time>) {
 }
 
 fn with_bit_flipped(take store: List<u8>) -> List<u8> {
-  store[70] ^= 1
+  store[tamper.level(0)] ^= 1
   store
 }
 
@@ -170,15 +170,6 @@ test "the later save is restored, though those between them were never written" 
   expect outcome(newer, older) == (:first, true, [600, 660, 720])
 }
 
-// Returns an image as it would be if its save had this number.
-fn renumbered(take image: List<u8>, number: u64) -> List<u8> {
-  end = image.size - 16
-  image.store_le64(10, number)
-  image.store_le64(end, crc.crc64(0, image[..end]))
-  image.store_le64(end + 8, number)
-  image
-}
-
 type SavesApart = u64 where 0 < it < u64(1) << 63
 
 test "the later save is restored, however far apart they are, and wherever the count goes round" (
@@ -186,9 +177,9 @@ test "the later save is restored, however far apart they are, and wherever the c
   apart: SavesApart,
 ) {
   var outbox = Outbox(ring_of_8)
-  older = renumbered(image_of(edit outbox), number)
+  older = tamper.forged(image_of(edit outbox), tamper.number, number.le_bytes())
   keep(edit outbox, 600)
-  newer = renumbered(image_of(edit outbox), number +% apart)
+  newer = tamper.forged(image_of(edit outbox), tamper.number, (number +% apart).le_bytes())
   expect outcome(older, newer) == (:second, true, [600])
   expect outcome(newer, older) == (:first, true, [600])
 }
@@ -367,11 +358,9 @@ test "a long ring is marked again promptly, with a stray time and the widest mar
   settings = Settings { ..usual, capacity: 100_000 }
   var outbox = Outbox(settings)
   for minute in 0..100_000 { keep(edit outbox, Time(60 * minute), Level(minute % 2)) }
-  var image = image_of(edit outbox)
 
   // The stray time is put in the image, since recording the others after it would be slow.
-  image.store_le32(66, 4_000_000_020)
-  image.store_le64(image.size - 16, crc.crc64(0, image[..image.size - 16]))
+  image = tamper.forged(image_of(edit outbox), tamper.time(0), Time(4_000_000_020).le_bytes())
   wider = Settings { ..settings, sudden_change: 1, sudden_margin: 1 << 56 }
   expect sudden_times(Outbox.restore(image, [], wider).outbox).size == 100_000
 }
