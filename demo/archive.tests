@@ -1,5 +1,6 @@
 import system { FakeDisk }
-import tidegauge { Level, Outbox, Settings }
+import tidegauge { Level, Outbox }
+import /tests/gauge { keep, transmit, usual }
 
 with Fs, Disk, FileInfo, FileControl = FakeDisk.new()
 
@@ -13,13 +14,17 @@ test "this is the example that README.md shows" {
   expect readme.contains(concat([source[start..], "```"]))
 }
 
+// Sends readings to the shore, from an outbox that has no others.
+fn send(readings: [Reading], edit receiver: Receiver) {
+  var outbox = Outbox(usual)
+  for reading in readings { keep(edit outbox, reading.time, reading.level) }
+  receiver.receive(transmit(edit outbox, now: 0, slot_size: 4000))
+}
+
 // Sends readings to the shore, and archives them in one call.
 fn add(readings: [Reading]) {
-  var outbox = Outbox(Settings { interval: 60, capacity: 360, sudden_change: 50, slot_period: 300 })
-  var receiver = Receiver(60), slot = [u8(0); 4000], unsaved = List<Reading>()
-  for reading in readings { _ = outbox.record(reading) }
-  size = outbox.fill(edit slot, now: 0)
-  receiver.receive(slot[..size])
+  var receiver = Receiver(60), unsaved = List<Reading>()
+  send(readings, edit receiver)
   archive(edit receiver, edit unsaved, now: u32.max_value())
 }
 
@@ -30,6 +35,24 @@ fn read_line(line: Str) -> Reading? {
 }
 
 fn archived() -> List<Reading> { Fs.files[file].utf8_lossy().lines().filter_map(read_line) }
+
+test "a line stays when its time is disputed, and a stray time in the future isn't archived" {
+  var receiver = Receiver(60), unsaved = List<Reading>()
+  send(
+    [Reading { time: 600, level: 100 }, Reading { time: 4_000_000_020, level: 7 }],
+    edit receiver,
+  )
+  archive(edit receiver, edit unsaved, now: 2_592_600)
+  expect receiver.level_at(600) == 100
+
+  archive(edit receiver, edit unsaved, now: 2_592_601)
+  expect receiver.level_at(600) is none and Fs.files[file].utf8() == "[600,100]\n"
+
+  for level in [Level(999), 500] { send([Reading { time: 600, level }], edit receiver) }
+  archive(edit receiver, edit unsaved, now: 2_678_400)
+  expect Fs.files[file].utf8() == "[600,100]\n"
+  expect receiver.is_disputed(600) and receiver.level_at(4_000_000_020) == 7
+}
 
 test "a line that's cut at any byte gives its own reading or none, and spoils no other" {
   before = Reading { time: 540, level: 2009 }

@@ -1,7 +1,8 @@
 // Runs both ends of the link for two days, with a reading each minute.
+import codec
 import random
 import tidegauge { Dispute, Level, Outbox, Reading, Receiver, Seconds, Settings, Span, Time }
-import ./gauge { Step, Timetable, Transmission, deliver, run, usual }
+import ./gauge { Step, Timetable, Transmission, deliver, keep, run, transmit, usual }
 
 const two_days = 2 * 24 * 60 * 60
 const first_day = Span { first: 0, last: 24 * 60 * 60 - 1 }
@@ -78,12 +79,8 @@ test "whatever is lost, damaged, doubled or reordered, the series is exact or mi
 test "one wild level doesn't cost the readings of the outage before it" {
   var outbox =
     Outbox(Settings { interval: 300, capacity: 288, sudden_change: 250, slot_period: 300 })
-  steps = Timetable { until: two_days, interval: 300 }.steps(time => if time == 720 * 60 {
-    i32.max_value()
-  } else {
-    2000
-  })
-
+  timetable = Timetable { until: two_days, interval: 300 }
+  steps = timetable.steps(time => if time == 720 * 60 { i32.max_value() } else { 2000 })
   sent = run(edit outbox, steps, tidegauge.min_slot_size)
   receiver = deliver(sent, time => 600 <= time / 60 < 720, interval: 300)
   expect receiver.gaps(first_day) == []
@@ -106,4 +103,27 @@ test "a clock set back further than the ring spans causes disputes, which show b
 
   expect receiver.dispute_at(10_800) == Dispute { lowest: 180, highest: 600 }
   expect receiver.dispute_at(35_940) == Dispute { lowest: 599, highest: 1019 }
+}
+
+fn from_hex(spaced: Str) -> List<u8> {
+  codec.from_hex(spaced.replace(" ", "")) else panic("it's all hex")
+}
+
+test "README.md's first example sends these bytes, and again a second later" {
+  var outbox = Outbox(usual)
+  keep(edit outbox, 600, level: 2010)
+  keep(edit outbox, 780, level: 2031)
+  message = from_hex("22 ce 52 29 58 02 00 00 3c b5 1f 00 06 2b")
+  expect transmit(edit outbox, 790) == message
+  expect transmit(edit outbox, 790).is_empty()
+  expect transmit(edit outbox, 791) == message
+}
+
+test "one message with two levels for a time is accepted, and disputes that time" {
+  var receiver = Receiver(60)
+  receiver.receive(from_hex("b1 bb 29 b5 58 02 00 00 3c c9 01 00 00 14 03"))
+  expect receiver.dispute_at(600) == Dispute { lowest: 90, highest: 100 }
+  expect receiver.is_disputed(600) and receiver.level_at(660) == 91
+  expect receiver.span() == Span { first: 600, last: 660 }
+  expect receiver.gaps(Span { first: 600, last: 660 }) == [Span { first: 600, last: 600 }]
 }

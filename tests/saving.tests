@@ -319,7 +319,7 @@ test "a shorter ring hands back its oldest readings, or counts them by the new o
   for minute in 2..=6 { keep(edit outbox, Time(60 * minute), Level(100 + minute)) }
   image = image_of(edit outbox)
 
-  var restored = Outbox.restore(image, [], Settings { ..ring_of_8, capacity: 3 })
+  var restored = Outbox.restore(image, [], small_ring(3))
   expect restored.lost == [Reading { time: 120, level: 102 }, Reading { time: 180, level: 103 }]
   expect restored.outbox.cut_short == 1
   expect times_in(transmit(edit restored.outbox, 360)) == [240, 300, 360]
@@ -327,6 +327,21 @@ test "a shorter ring hands back its oldest readings, or counts them by the new o
   restored = Outbox.restore(image, [], Settings { ..ring_of_8, capacity: 4, outage: 180 })
   expect restored.lost == [Reading { time: 120, level: 102 }]
   expect restored.outbox.cut_short == 2
+}
+
+test "a shorter ring hands back and counts readings, though the other store is spoiled" {
+  var outbox = Outbox(ring_of_8)
+  keep(edit outbox, 0, level: 100)
+  _ = transmit(edit outbox, 0)
+  first = image_of(edit outbox)
+  for minute in 1..=4 { keep(edit outbox, Time(60 * minute), Level(100 + minute)) }
+  second = image_of(edit outbox)
+
+  restored = Outbox.restore(first[..first.size / 2], second, small_ring(3))
+  expect restored.store == :second and not restored.is_other_sound
+  expect restored.lost == [Reading { time: 60, level: 101 }]
+  expect times(restored.outbox) == [120, 180, 240]
+  expect restored.outbox.unsent == 3 and restored.outbox.cut_short == 1
 }
 
 test "a new sudden_change adds marks and a margin, and takes none away" {
