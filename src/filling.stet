@@ -252,6 +252,8 @@ internal spec fn Outbox.is_too_big(self, entry: Entry, unsent: [Reading], slot: 
 
 // A slot takes readings in turns, from the lowest.
 const unsent_turn = 0
+const urgent_turn = 1
+const due_turn = 2
 internal const owed_turn = 3
 const spare_turn = 4
 
@@ -261,8 +263,8 @@ internal spec fn Outbox.turn(self, entry: Entry, now: Time) -> Int {
 
 spec fn turn_for(need: Need) -> Int {
   match need {
-    :urgent => 1
-    :due => 2
+    :urgent => urgent_turn
+    :due => due_turn
     :owed => owed_turn
     :waiting | :finished => spare_turn
   }

@@ -38,7 +38,7 @@ spec fn Outbox.may_pass_over(self, position: Int, draft: Draft, slot: [u8]) -> B
     and message.is_full(slot, draft.writer.size)
 }
 
-// Whether a turn was either completed, or cut short by a full slot.
+// Whether a turn was either completed, or stopped because the slot is full.
 spec fn Outbox.has_ended(self, turn: Int, is_complete: Bool, draft: Draft, slot: [u8]) -> Bool {
   if is_complete { return @is_at_turn(turn + 1, draft, slot) }
   @is_at_turn(turn, draft, slot) and message.is_full(slot, draft.writer.size)
