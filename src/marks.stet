@@ -1,14 +1,18 @@
-// Finds the sudden changes in a whole ring's readings at once, for an outbox with new settings.
-// Giving them to `record` would do the same, but after one stray time it would search the ring for
-// each of them, and a long ring would take minutes to restore.
+// Marks the readings that are part of a sudden change. `record` does that for each new reading, and
+// `restore` for a whole ring at once if its settings have changed.
 
 must only panic explicitly
 
 import sorted { SortedMap }
-import ./reading { Seconds, Time }
-import ./ring { Entry, Neighbors }
-import ./schedule
+import ./reading { Reading, Seconds, Time }
+import ./ring { Entry, Neighbors, Ring }
 import ./settings { Settings }
+import ./sudden { are_marked, is_sudden }
+
+// Whether an entry is as it was, except that it's now sudden if it's in the margin of a change.
+pub spec fn is_marked(was: Entry, entry: Entry, is_in_margin: Bool) -> Bool {
+  entry == Entry { ..was, is_sudden: was.is_sudden or is_in_margin }
+}
 
 // Whether the entries are as they were, apart from any marks that they've gained.
 pub spec fn are_kept(were: [Entry], entries: [Entry]) -> Bool {
@@ -19,6 +23,112 @@ pub spec fn is_kept(was: Entry, entry: Entry) -> Bool {
   entry == was or entry == Entry { ..was, is_sudden: true }
 }
 
+// Whether two readings are an interval apart, with a sudden change between them.
+spec fn is_step(a: Entry, b: Entry, settings: Settings) -> Bool {
+  (Int(a.reading.time) - b.reading.time).abs() == settings.interval
+    and (Int(a.reading.level) - b.reading.level).abs() >= settings.sudden_change
+}
+
+// ## One new reading
+
+// Whether a new reading is next in time to the one at this position, with a sudden change between.
+spec fn is_change(neighbor: Int, ring: Ring, reading: Reading, settings: Settings) -> Bool {
+  ring.is_next_to(neighbor, reading.time)
+    and is_sudden(ring.at(neighbor).reading, reading, settings)
+}
+
+pub spec fn makes_change(ring: Ring, reading: Reading, settings: Settings) -> Bool {
+  any neighbor in 0..ring.size { is_change(neighbor, ring, reading, settings) }
+}
+
+// Whether a position is near either end of a sudden change that a new reading makes.
+pub spec fn is_in_margin(position: Int, ring: Ring, reading: Reading, settings: Settings) -> Bool {
+  any neighbor in 0..ring.size {
+    is_change(neighbor, ring, reading, settings)
+      and min((position - neighbor).abs(), ring.size - position) < settings.sudden_margin
+  }
+}
+
+// Marks the margins of any sudden change that a reading makes, before it joins the ring. If it
+// makes one, this returns the position that the marks start from.
+//
+// It's compared with the nearest in time on each side. The one that was recorded last may be
+// neither, and a change would be lost if it was averaged over the distance to that.
+pub fn add_for_new(
+  edit ring: Ring,
+  reading: Reading,
+  neighbors: Neighbors,
+  settings: Settings,
+) -> Size? {
+  proved require ring.are_neighbors(neighbors, reading.time)
+  proved require reading.time % settings.interval == 0
+  proved require every position in 0..ring.size {
+    time = ring.at(position).reading.time
+    time % settings.interval == 0 and time != reading.time
+  }
+
+  claim ring.size == old ring.size and ring.capacity() == (old ring).capacity()
+  claim (result is not none) == makes_change(old ring, reading, settings)
+  claim every position in 0..ring.size {
+    is_marked(
+      (old ring).at(position),
+      ring.at(position),
+      is_in_margin(position, old ring, reading, settings),
+    )
+  }
+
+  claim every position in 0..ring.size {
+    held = ring.at(position).reading
+    if (Int(held.time) - reading.time).abs() == settings.interval
+        and (Int(held.level) - reading.level).abs() >= settings.sudden_change {
+      ring.at(position).is_sudden and result is not none
+    }
+  }
+
+  prove every position in 0..ring.size {
+    held = ring.at(position).reading
+    if (Int(held.time) - reading.time).abs() == settings.interval
+        and (Int(held.level) - reading.level).abs() >= settings.sudden_change {
+      is_change(position, ring, reading, settings)
+    }
+  }
+
+  var first_marked: Size? = none
+  if neighbors.earlier is some(position)
+      and is_sudden(ring.at(position).reading, reading, settings) {
+    first_marked = mark_around(position, edit ring, settings)
+  }
+
+  if neighbors.later is some(position) and is_sudden(ring.at(position).reading, reading, settings) {
+    start = mark_around(position, edit ring, settings)
+    first_marked = min(first_marked else start, start)
+  }
+
+  // The new reading is the other end of each change.
+  if first_marked is not none { _ = mark_around(ring.size, edit ring, settings) }
+  first_marked
+}
+
+// Returns the position that the margin starts from.
+fn mark_around(center: Size, edit ring: Ring, settings: Settings) -> Size {
+  claim ring.size == old ring.size and ring.capacity() == (old ring).capacity()
+  claim result == max(center + 1 - settings.sudden_margin, 0)
+  claim every position in 0..ring.size {
+    is_marked(
+      (old ring).at(position),
+      ring.at(position),
+      (position - center).abs() < settings.sudden_margin,
+    )
+  }
+
+  start = max(center + 1 - settings.sudden_margin, 0)
+  end = min(center + settings.sudden_margin, ring.size)
+  for position in start..end { ring.at(position).is_sudden = true }
+  start
+}
+
+// ## A whole ring
+
 spec fn has_valid_times(entries: [Entry], interval: Seconds) -> Bool {
   every later in 0..entries.size {
     entries[later].reading.time % interval == 0
@@ -26,18 +136,15 @@ spec fn has_valid_times(entries: [Entry], interval: Seconds) -> Bool {
   }
 }
 
-// Whether two readings are an interval apart, with a sudden change between them.
-spec fn is_step(a: Entry, b: Entry, settings: Settings) -> Bool {
-  (Int(a.reading.time) - b.reading.time).abs() == settings.interval
-    and (Int(a.reading.level) - b.reading.level).abs() >= settings.sudden_change
-}
-
 // Adds the marks that these readings would get if they were recorded, in order, in a new outbox.
 // Returns how many more readings that outbox would count as part of its last sudden change.
-pub fn add(edit entries: [Entry], settings: Settings) -> Size {
+//
+// Recording them would do the same, but after one stray time it would search the ring for each of
+// them, and a long ring would take minutes to restore.
+pub fn add_for_all(edit entries: [Entry], settings: Settings) -> Size {
   proved require has_valid_times(entries, settings.interval)
 
-  claim schedule.are_marked(entries, settings.interval, settings.sudden_change)
+  claim are_marked(entries, settings.interval, settings.sudden_change)
   claim are_kept(old entries, entries)
 
   is_end = change_ends(entries, settings)
@@ -94,13 +201,13 @@ fn change_ends(entries: [Entry], settings: Settings) -> List<Bool> {
     prove every earlier in 0..position {
       if is_step(entries[earlier], entry, settings) {
         (near.earlier == earlier or near.later == earlier)
-          and schedule.is_sudden(entries[earlier].reading, entry.reading, settings)
+          and is_sudden(entries[earlier].reading, entry.reading, settings)
       }
     }
 
     for side in [near.earlier, near.later] {
       neighbor = side else continue
-      if schedule.is_sudden(entries[neighbor].reading, entry.reading, settings) {
+      if is_sudden(entries[neighbor].reading, entry.reading, settings) {
         is_end[neighbor] = true
         is_end[position] = true
       }

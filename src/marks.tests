@@ -1,6 +1,5 @@
 import random
 import ./outbox { Outbox }
-import ./reading { Reading }
 
 test "readings keep their marks, and gain those that a new outbox gives them" (seed: u64) {
   var rng = random.new(seed)
@@ -20,7 +19,7 @@ test "readings keep their marks, and gain those that a new outbox gives them" (s
   }
 
   var entries = copy saved
-  expect add(edit entries, settings) == outbox.state().margin_left
+  expect add_for_all(edit entries, settings) == outbox.state().margin_left
   for position, fresh in outbox.entries() {
     is_sudden = fresh.is_sudden or saved[position].is_sudden
     expect entries[position] == Entry { ..fresh, is_sudden }

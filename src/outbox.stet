@@ -126,7 +126,7 @@ pub fn Outbox.record(edit self, reading: Reading) -> Reading? fails BadTime {
   spec before = old @ring
   spec shift = Int(before.size == (old @settings).capacity)
   spec margin = (old @settings).sudden_margin
-  spec is_change = any neighbor in 0..before.size { (old self).is_change(neighbor, reading) }
+  spec is_change = marks.makes_change(before, reading, old @settings)
 
   claim fails
     == (reading.time % @settings.interval != 0
@@ -141,10 +141,10 @@ pub fn Outbox.record(edit self, reading: Reading) -> Reading? fails BadTime {
   claim if succeeds { @ring.size == before.size + 1 - shift }
   claim if succeeds {
     every position in 0..@ring.size - 1 {
-      is_marked(
+      marks.is_marked(
         before.at(position + shift),
         @ring.at(position),
-        (old self).is_in_margin(position + shift, reading),
+        marks.is_in_margin(position + shift, before, reading, old @settings),
       )
     }
   }
@@ -202,69 +202,20 @@ fn cut_short_too_often() -> never {
   panic("the count of readings that were cut short overflowed")
 }
 
-// Whether an entry is as it was, except that it's now sudden if it's in the margin of a change.
-spec fn is_marked(was: Entry, entry: Entry, is_in_margin: Bool) -> Bool {
-  entry == Entry { ..was, is_sudden: was.is_sudden or is_in_margin }
-}
-
-// Whether a new reading is next in time to the one at this position, with a sudden change between.
-spec fn Outbox.is_change(self, neighbor: Int, reading: Reading) -> Bool {
-  @ring.is_next_to(neighbor, reading.time)
-    and schedule.is_sudden(@ring.at(neighbor).reading, reading, @settings)
-}
-
-// Whether a position is near either end of a sudden change that a new reading makes.
-spec fn Outbox.is_in_margin(self, position: Int, reading: Reading) -> Bool {
-  any neighbor in 0..@ring.size {
-    @is_change(neighbor, reading)
-      and min((position - neighbor).abs(), @ring.size - position) < @settings.sudden_margin
-  }
-}
-
-// Compares a new reading with the nearest in time on each side. The one that was recorded last may
-// be neither, and a change would be lost if it was averaged over the distance to that.
 fn Outbox.mark_sudden_changes(edit self, reading: Reading) {
   proved require reading.time % @settings.interval == 0
   proved require every position in 0..@ring.size { @ring.at(position).reading.time != reading.time }
 
-  spec is_change = any neighbor in 0..old @ring.size { (old self).is_change(neighbor, reading) }
-
-  claim @unsent == old @unsent and @ring.size == old @ring.size
-  claim @margin_left == max(old @margin_left, if is_change { @settings.sudden_margin } else { 0 })
-  claim every position in 0..@ring.size {
-    is_marked(
-      (old @ring).at(position),
-      @ring.at(position),
-      (old self).is_in_margin(position, reading),
-    )
-  }
-
-  claim every position in 0..@ring.size {
-    held = @ring.at(position).reading
-    if (Int(held.time) - reading.time).abs() == @settings.interval
-        and (Int(held.level) - reading.level).abs() >= @settings.sudden_change {
-      @ring.at(position).is_sudden and @margin_left > 0
-    }
-  }
-
-  prove every position in 0..@ring.size {
-    held = @ring.at(position).reading
-    if (Int(held.time) - reading.time).abs() == @settings.interval
-        and (Int(held.level) - reading.level).abs() >= @settings.sudden_change {
-      @is_change(position, reading)
-    }
-  }
-
   neighbors = @neighbors(reading.time)
-  if neighbors.earlier is some(position) { @mark_if_sudden(position, reading) }
-  if neighbors.later is some(position) { @mark_if_sudden(position, reading) }
+  first_marked = marks.add_for_new(edit @ring, reading, neighbors, @settings) else return
+  @first_unfinished = min(@first_unfinished, first_marked)
+
+  // A longer margin may be left over from the settings that the outbox was saved with.
+  @margin_left = max(@margin_left, @settings.sudden_margin)
 }
 
 fn Outbox.neighbors(self, time: Time) -> Neighbors {
-  claim every position in 0..@ring.size {
-    (result.earlier == position or result.later == position)
-      == (@ring.is_next_to(position, time) and @ring.at(position).reading.time != time)
-  }
+  claim @ring.are_neighbors(result, time)
 
   // Nearly every reading comes in order, and needs no search.
   newest = @ring.size - 1
@@ -273,32 +224,6 @@ fn Outbox.neighbors(self, time: Time) -> Neighbors {
   }
 
   @ring.neighbors(time)
-}
-
-// Marks the margins of any sudden change between a new reading and this neighbor of it.
-fn Outbox.mark_if_sudden(edit self, neighbor: Size, reading: Reading) {
-  if not schedule.is_sudden(@ring.at(neighbor).reading, reading, @settings) { return }
-  @mark_around(neighbor)
-  @mark_around(@ring.size)
-
-  // A longer margin may be left over from the settings that the outbox was saved with.
-  @margin_left = max(@margin_left, @settings.sudden_margin)
-}
-
-fn Outbox.mark_around(edit self, center: Size) {
-  claim @unsent == old @unsent and @ring.size == old @ring.size and @latest_time == old @latest_time
-  claim every position in 0..@ring.size {
-    is_marked(
-      (old self).ring.at(position),
-      @ring.at(position),
-      (position - center).abs() < @settings.sudden_margin,
-    )
-  }
-
-  start = max(center + 1 - @settings.sudden_margin, 0)
-  end = min(center + @settings.sudden_margin, @ring.size)
-  for position in start..end { @ring.at(position).is_sudden = true }
-  @first_unfinished = min(@first_unfinished, start)
 }
 
 // Returns the latest of this time and those in the ring, and fails if the ring already has it.

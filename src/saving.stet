@@ -200,7 +200,7 @@ fn resume(saved: Image, settings: Settings) -> Outbox {
   var kept = copy saved.entries[leaving..], margin_left = state.margin_left
   if state.sudden_change != settings.sudden_change
       or state.sudden_margin != settings.sudden_margin {
-    margin_left = max(margin_left, marks.add(edit kept, settings))
+    margin_left = max(margin_left, marks.add_for_all(edit kept, settings))
   }
 
   var ring = Ring(settings.capacity), unsent: Size = 0, latest_time: Time = 0

@@ -1,3 +1,5 @@
+import ./reading { Reading }
+
 const usual = Settings {
   interval: 10,
   capacity: 200,
@@ -24,20 +26,4 @@ test calm_need {
   3, 1100, 1124 => :waiting
   3, 1100, 1125 => :owed
   4, 1100, 1099 => :due
-}
-
-fn is_sudden_move_to(time: Time, level: i32) -> Bool {
-  is_sudden(Reading { time: 100, level: 0 }, Reading { time, level }, usual)
-}
-
-test is_sudden_move_to {
-  110, 49              => false
-  110, 50              => true
-  110, -49             => false
-  110, -50             => true
-  130, 149             => false
-  130, 150             => true
-  90, 49               => false
-  90, 50               => true
-  110, i32.min_value() => true
 }
