@@ -30,7 +30,7 @@ import ./message
 import ./reading { Reading, Seconds }
 import ./ring { Entry, Ring }
 import ./settings { LevelChange, Margin }
-import ./sudden { are_marked }
+import ./sudden { are_steps_marked }
 
 const format_name = "tidering".bytes.load_le64(0)
 const format_version: u8 = 1
@@ -262,7 +262,7 @@ pub spec fn is_lawful(state: State, entries: [Entry]) -> Bool {
           and (entries[earlier].sends > 0 or entries[later].sends == 0)
       }
     })
-    and are_marked(entries, state.interval, state.sudden_change)
+    and are_steps_marked(entries, state.interval, state.sudden_change)
 }
 
 pub spec fn has_counts_left(state: State, entries: [Entry]) -> Bool {

@@ -7,7 +7,7 @@ import sorted { SortedMap }
 import ./reading { Reading, Seconds, Time }
 import ./ring { Entry, Neighbors, Ring }
 import ./settings { Settings }
-import ./sudden { are_marked, is_sudden }
+import ./sudden { are_steps_marked, is_step, is_sudden }
 
 // Whether an entry is as it was, except that it's now sudden if it's in the margin of a change.
 pub spec fn is_marked(was: Entry, entry: Entry, is_in_margin: Bool) -> Bool {
@@ -21,12 +21,6 @@ pub spec fn are_kept(were: [Entry], entries: [Entry]) -> Bool {
 
 pub spec fn is_kept(was: Entry, entry: Entry) -> Bool {
   entry == was or entry == Entry { ..was, is_sudden: true }
-}
-
-// Whether two readings are an interval apart, with a sudden change between them.
-spec fn is_step(a: Entry, b: Entry, settings: Settings) -> Bool {
-  (Int(a.reading.time) - b.reading.time).abs() == settings.interval
-    and (Int(a.reading.level) - b.reading.level).abs() >= settings.sudden_change
 }
 
 // ## One new reading
@@ -78,17 +72,13 @@ pub fn add_for_new(
   }
 
   claim every position in 0..ring.size {
-    held = ring.at(position).reading
-    if (Int(held.time) - reading.time).abs() == settings.interval
-        and (Int(held.level) - reading.level).abs() >= settings.sudden_change {
+    if is_step(ring.at(position).reading, reading, settings.interval, settings.sudden_change) {
       ring.at(position).is_sudden and result is not none
     }
   }
 
   prove every position in 0..ring.size {
-    held = ring.at(position).reading
-    if (Int(held.time) - reading.time).abs() == settings.interval
-        and (Int(held.level) - reading.level).abs() >= settings.sudden_change {
+    if is_step(ring.at(position).reading, reading, settings.interval, settings.sudden_change) {
       is_change(position, ring, reading, settings)
     }
   }
@@ -144,7 +134,7 @@ spec fn has_valid_times(entries: [Entry], interval: Seconds) -> Bool {
 pub fn add_for_all(edit entries: [Entry], settings: Settings) -> Size {
   proved require has_valid_times(entries, settings.interval)
 
-  claim are_marked(entries, settings.interval, settings.sudden_change)
+  claim are_steps_marked(entries, settings.interval, settings.sudden_change)
   claim are_kept(old entries, entries)
 
   is_end = change_ends(entries, settings)
@@ -177,10 +167,15 @@ fn spend_margin(edit margin_left: Size, edit entry: Entry) {
 fn change_ends(entries: [Entry], settings: Settings) -> List<Bool> {
   proved require has_valid_times(entries, settings.interval)
 
+  spec interval = settings.interval
+  spec sudden_change = settings.sudden_change
+
   claim result.size == entries.size
   claim every later in 0..entries.size {
     every earlier in 0..later {
-      if is_step(entries[earlier], entries[later], settings) { result[earlier] and result[later] }
+      if is_step(entries[earlier].reading, entries[later].reading, interval, sudden_change) {
+        result[earlier] and result[later]
+      }
     }
   }
 
@@ -193,13 +188,15 @@ fn change_ends(entries: [Entry], settings: Settings) -> List<Bool> {
     invariant every at in 0..position { positions.has(entries[at].reading.time) }
     invariant every later in 0..position {
       every earlier in 0..later {
-        if is_step(entries[earlier], entries[later], settings) { is_end[earlier] and is_end[later] }
+        if is_step(entries[earlier].reading, entries[later].reading, interval, sudden_change) {
+          is_end[earlier] and is_end[later]
+        }
       }
     }
 
     near = neighbors(positions, entry.reading.time)
     prove every earlier in 0..position {
-      if is_step(entries[earlier], entry, settings) {
+      if is_step(entries[earlier].reading, entry.reading, interval, sudden_change) {
         (near.earlier == earlier or near.later == earlier)
           and is_sudden(entries[earlier].reading, entry.reading, settings)
       }

@@ -11,6 +11,7 @@ import ./reading { Reading, Seconds, Time }
 import ./ring { Capacity, Entry, Neighbors, Ring }
 import ./schedule { Need }
 import ./settings { Settings }
+import ./sudden { is_step }
 
 pub type Outbox {
   pub readonly settings: Settings,
@@ -63,10 +64,10 @@ pub type Outbox {
   // No sudden change in one interval goes unmarked, whatever order its readings came in.
   claim every from in 0..@ring.size {
     every to in 0..@ring.size {
-      if @ring.at(to).reading.time == @ring.at(from).reading.time + @settings.interval
-          and (Int(@ring.at(to).reading.level) - @ring.at(from).reading.level).abs()
-            >= @settings.sudden_change {
-        @ring.at(from).is_sudden and @ring.at(to).is_sudden
+      a = @ring.at(from)
+      b = @ring.at(to)
+      if is_step(a.reading, b.reading, @settings.interval, @settings.sudden_change) {
+        a.is_sudden and b.is_sudden
       }
     }
   }

@@ -17,14 +17,16 @@ pub fn is_sudden(before: Reading, after: Reading, settings: Settings) -> Bool {
   change * settings.interval >= elapsed * settings.sudden_change
 }
 
-// Whether both ends of every sudden change in one interval are marked.
-pub spec fn are_marked(entries: [Entry], interval: Int, sudden_change: Int) -> Bool {
-  every from in entries {
-    every to in entries {
-      if to.reading.time == from.reading.time + interval
-          and (Int(to.reading.level) - from.reading.level).abs() >= sudden_change {
-        from.is_sudden and to.is_sudden
-      }
+// Whether two readings are an interval apart, in either order, with a sudden change between them.
+pub spec fn is_step(a: Reading, b: Reading, interval: Int, sudden_change: Int) -> Bool {
+  (Int(a.time) - b.time).abs() == interval and (Int(a.level) - b.level).abs() >= sudden_change
+}
+
+// Whether both ends of every such step are marked.
+pub spec fn are_steps_marked(entries: [Entry], interval: Int, sudden_change: Int) -> Bool {
+  every a in entries {
+    every b in entries {
+      if is_step(a.reading, b.reading, interval, sudden_change) { a.is_sudden and b.is_sudden }
     }
   }
 }
