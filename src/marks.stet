@@ -9,18 +9,15 @@ import ./ring { Entry, Neighbors, Ring }
 import ./settings { Settings }
 import ./sudden { are_steps_marked, is_step, is_sudden }
 
-// Whether an entry is as it was, except that it's now sudden if it's in the margin of a change.
-pub spec fn is_marked(was: Entry, entry: Entry, is_in_margin: Bool) -> Bool {
-  entry == Entry { ..was, is_sudden: was.is_sudden or is_in_margin }
+// The entry, with a mark if it had one or gains one, and nothing else changed.
+pub spec fn marked_if(gains_mark: Bool, entry: Entry) -> Entry {
+  Entry { ..entry, is_sudden: entry.is_sudden or gains_mark }
 }
 
 // Whether the entries are as they were, apart from any marks that they've gained.
 pub spec fn are_kept(were: [Entry], entries: [Entry]) -> Bool {
-  entries.size == were.size and every position, entry in entries { is_kept(were[position], entry) }
-}
-
-pub spec fn is_kept(was: Entry, entry: Entry) -> Bool {
-  entry == was or entry == Entry { ..was, is_sudden: true }
+  entries.size == were.size
+    and every position, entry in entries { entry == marked_if(entry.is_sudden, were[position]) }
 }
 
 // ## One new reading
@@ -64,11 +61,8 @@ pub fn add_for_new(
   claim ring.size == old ring.size and ring.capacity() == (old ring).capacity()
   claim (result is not none) == makes_change(old ring, reading, settings)
   claim every position in 0..ring.size {
-    is_marked(
-      (old ring).at(position),
-      ring.at(position),
-      is_in_margin(position, old ring, reading, settings),
-    )
+    gains_mark = is_in_margin(position, old ring, reading, settings)
+    ring.at(position) == marked_if(gains_mark, (old ring).at(position))
   }
 
   claim every position in 0..ring.size {
@@ -104,11 +98,8 @@ fn mark_around(center: Size, edit ring: Ring, settings: Settings) -> Size {
   claim ring.size == old ring.size and ring.capacity() == (old ring).capacity()
   claim result == max(center + 1 - settings.sudden_margin, 0)
   claim every position in 0..ring.size {
-    is_marked(
-      (old ring).at(position),
-      ring.at(position),
-      (position - center).abs() < settings.sudden_margin,
-    )
+    gains_mark = (position - center).abs() < settings.sudden_margin
+    ring.at(position) == marked_if(gains_mark, (old ring).at(position))
   }
 
   start = max(center + 1 - settings.sudden_margin, 0)

@@ -142,11 +142,8 @@ pub fn Outbox.record(edit self, reading: Reading) -> Reading? fails BadTime {
   claim if succeeds { @ring.size == before.size + 1 - shift }
   claim if succeeds {
     every position in 0..@ring.size - 1 {
-      marks.is_marked(
-        before.at(position + shift),
-        @ring.at(position),
-        marks.is_in_margin(position + shift, before, reading, old @settings),
-      )
+      gains_mark = marks.is_in_margin(position + shift, before, reading, old @settings)
+      @ring.at(position) == marks.marked_if(gains_mark, before.at(position + shift))
     }
   }
 
