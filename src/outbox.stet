@@ -165,10 +165,8 @@ pub fn Outbox.record(edit self, reading: Reading) -> Reading? fails BadTime {
   }
 
   // Nor is a reading's cover against an outage, and nothing else is counted.
-  spec is_cut_short = succeeds
-    and shift == 1
-    and before.at(0).sends > 0
-    and before.at(0).last_sent < before.at(0).first_sent + (old @settings).outage
+  spec is_cut_short =
+    succeeds and shift == 1 and schedule.counts_as_cut_short(before.at(0), (old @settings).outage)
 
   claim @cut_short == old @cut_short + Int(is_cut_short)
 

@@ -396,15 +396,11 @@ pub fn restarts_accounted_for(
   prove restored.lost == left.filter(entry => entry.sends == 0).map(entry => entry.reading)
   prove every entry in left { entry.sends > 0 or restored.lost.has(entry.reading) }
   prove restored.outbox.cut_short - outbox.cut_short
-    == left.count(entry => entry.sends > 0 and not spans(entry, settings.outage))
+    == left.count(entry => schedule.counts_as_cut_short(entry, settings.outage))
   proof_only(
     marks.are_kept(saved[left.size..], restored.outbox.ring.list())
       and (every entry in left { entry.sends > 0 or restored.lost.has(entry.reading) })
       and restored.outbox.cut_short - outbox.cut_short
-        == left.count(entry => entry.sends > 0 and not spans(entry, settings.outage)),
+        == left.count(entry => schedule.counts_as_cut_short(entry, settings.outage)),
   )
-}
-
-spec fn spans(entry: Entry, outage: Seconds) -> Bool {
-  entry.sends >= 2 and entry.last_sent - entry.first_sent >= outage
 }

@@ -138,9 +138,8 @@ pub fn Outbox.restore(first: [u8], second: [u8], settings: Settings) -> Restored
 spec fn Outbox.resumes(self, saved: Image, settings: Settings) -> Bool {
   state = saved.state
   left = max(saved.entries.size - settings.capacity, 0)
-  cut_short = saved.entries[..left].count(
-    entry => entry.sends > 0 and entry.last_sent < entry.first_sent + settings.outage
-  )
+  cut_short =
+    saved.entries[..left].count(entry => schedule.counts_as_cut_short(entry, settings.outage))
   @settings == settings
     and @save_number == saved.number
     and marks.are_kept(saved.entries[left..], @ring.list())

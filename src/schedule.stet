@@ -5,7 +5,7 @@
 // transmission serves all the repeats that are due by then, so when room is scarce and repeats run
 // late, it's the early ones that give way.
 
-import ./reading { Time }
+import ./reading { Seconds, Time }
 import ./ring { Entry }
 import ./settings { Settings }
 
@@ -43,7 +43,13 @@ pub spec fn is_finished(entry: Entry, settings: Settings) -> Bool {
     and entry.sends > planned_repeats(entry, settings)
 }
 
-// Whether a reading has been sent, but one outage could have taken all of its transmissions.
+// Whether a reading has been sent, but never twice at least `outage` apart, so that one outage
+// could have taken all of its transmissions. The claims go by this, and the code by `is_cut_short`.
+pub spec fn counts_as_cut_short(entry: Entry, outage: Seconds) -> Bool {
+  entry.sends > 0 and not (entry.sends >= 2 and entry.last_sent - entry.first_sent >= outage)
+}
+
+// In an outbox, one transmission spans no time, so this needn't ask for two.
 pub fn is_cut_short(entry: Entry, settings: Settings) -> Bool {
   entry.sends > 0 and Int(entry.last_sent) - entry.first_sent < settings.outage
 }
