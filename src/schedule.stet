@@ -87,9 +87,6 @@ pub fn need(entry: Entry, now: Time, settings: Settings) -> Need {
     entry.sends >= 1 + settings.repeats + settings.extra_repeats
   }
 
-  // The transmissions that are enough for calm water are never enough for a sudden change.
-  claim if entry.is_sudden and entry.sends <= 1 + settings.repeats { result != :finished }
-
   when_due: Need = if entry.is_sudden { :urgent } else { :due }
 
   // The clock was set back. Waiting for it to catch up could take years.
