@@ -532,3 +532,56 @@ fn Receiver.ticks_in(self, span: Span) -> (Int, Int) {
 fn Receiver.span_of_ticks(self, first: Int, last: Int) -> Span {
   Span { first: Time(first * @interval), last: Time(last * @interval) }
 }
+
+// Each older claim on `receive` follows from the three about `takes_in` and `shows`, for any two
+// receivers and any readings.
+pub proof fn older_claims_follow(
+  before: Receiver,
+  after: Receiver,
+  readings: [Reading],
+  time: Time,
+  level: Level,
+) {
+  require every reading in readings { after.takes_in(reading.time, reading.level) }
+  require every any_level: Level {
+    if before.takes_in(time, any_level) { after.takes_in(time, any_level) }
+  }
+
+  require every any_level: Level {
+    if after.shows(time, any_level) {
+      before.shows(time, any_level) or readings.has(Reading { time, level: any_level })
+    }
+  }
+
+  claim if before.is_disputed(time) { after.is_disputed(time) }
+  claim if after.has_heard(time) {
+    before.has_heard(time) or readings.any(each => each.time == time)
+  }
+
+  claim if after.level_at(time) == level {
+    before.level_at(time) == level or readings.has(Reading { time, level })
+  }
+
+  claim if readings.has(Reading { time, level }) {
+    after.level_at(time) == level or after.is_disputed(time)
+  }
+
+  claim if before.level_at(time) == level {
+    after.level_at(time) == level or after.is_disputed(time)
+  }
+
+  claim if before.allows(time, level)
+      and readings.all(each => each.time != time or each.level == level) {
+    after.allows(time, level)
+  }
+
+  if before.dispute_at(time) is some(dispute) {
+    prove after.takes_in(time, dispute.lowest) and after.takes_in(time, dispute.highest)
+  }
+
+  if after.dispute_at(time) is some(dispute) {
+    prove after.shows(time, dispute.lowest) and after.shows(time, dispute.highest)
+  }
+
+  if after.level_at(time) is some(held) { prove after.shows(time, held) }
+}
