@@ -46,7 +46,9 @@ pub fn run(settings: Settings, steps: [Step]) -> Receiver? {
     }
 
     invariant every time: Time {
-      if receiver.level_at(time) is some(level) { steps.has(:record(Reading { time, level })) }
+      every level: Level {
+        if receiver.shows(time, level) { steps.has(:record(Reading { time, level })) }
+      }
     }
 
     match step {

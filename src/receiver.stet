@@ -67,56 +67,8 @@ pub fn Receiver.receive(edit self, received: [u8]) fails Damaged | WrongInterval
   claim never panics
   claim @interval == old @interval
 
-  // A dispute is never forgotten, and no time is heard of unless a message had it.
-  claim every time: Time {
-    if (old self).is_disputed(time) { @is_disputed(time) }
-  }
-
-  claim if succeeds {
-    every time: Time {
-      if @has_heard(time) {
-        (old self).has_heard(time)
-          or message.decode(received).readings.any(each => each.time == time)
-      }
-    }
-  }
-
-  // No level is made up, or moved to another time.
-  claim if succeeds {
-    every time: Time {
-      if @level_at(time) is some(level) {
-        (old self).level_at(time) == level
-          or message.decode(received).readings.has(Reading { time, level })
-      }
-    }
-  }
-
-  // No reading is dropped or changed, whether it came now or earlier, unless another contradicts
-  // it.
-  claim if succeeds {
-    every reading in message.decode(received).readings {
-      @level_at(reading.time) == reading.level or @is_disputed(reading.time)
-    }
-  }
-
-  claim every time: Time {
-    if (old self).level_at(time) is some(level) { @level_at(time) == level or @is_disputed(time) }
-  }
-
-  // A time isn't disputed while everything that was said of it agrees on one level.
-  claim if succeeds {
-    every time: Time {
-      every level: Level {
-        if (old self).allows(time, level)
-            and message.decode(received).readings
-              .all(each => each.time != time or each.level == level) {
-          @allows(time, level)
-        }
-      }
-    }
-  }
-
-  // A dispute takes in every level that was heard, and each of its ends was heard.
+  // No level is dropped, whether it came now or earlier. It's the time's level, or within its
+  // dispute.
   claim if succeeds {
     every reading in message.decode(received).readings { @takes_in(reading.time, reading.level) }
   }
@@ -127,6 +79,7 @@ pub fn Receiver.receive(edit self, received: [u8]) fails Damaged | WrongInterval
     }
   }
 
+  // No level is made up, or moved to another time. So a time is only disputed if it was given two.
   claim if succeeds {
     every time: Time {
       every level: Level {
@@ -138,16 +91,17 @@ pub fn Receiver.receive(edit self, received: [u8]) fails Damaged | WrongInterval
     }
   }
 
+  // A dispute is never forgotten, or a late repeat could pass for exact.
+  claim every time: Time {
+    if (old self).is_disputed(time) { @is_disputed(time) }
+  }
+
   decoded = message.decode(received)
   if decoded.interval != @interval {
     fail WrongInterval { expected: @interval, found: decoded.interval }
   }
 
   for reading in decoded.readings { @add(reading) }
-}
-
-spec fn Receiver.allows(self, time: Time, level: Level) -> Bool {
-  not @is_disputed(time) and (@level_at(time) is none or @level_at(time) == level)
 }
 
 pub spec fn Receiver.has_heard(self, time: Time) -> Bool {
@@ -531,57 +485,4 @@ fn Receiver.ticks_in(self, span: Span) -> (Int, Int) {
 
 fn Receiver.span_of_ticks(self, first: Int, last: Int) -> Span {
   Span { first: Time(first * @interval), last: Time(last * @interval) }
-}
-
-// Each older claim on `receive` follows from the three about `takes_in` and `shows`, for any two
-// receivers and any readings.
-pub proof fn older_claims_follow(
-  before: Receiver,
-  after: Receiver,
-  readings: [Reading],
-  time: Time,
-  level: Level,
-) {
-  require every reading in readings { after.takes_in(reading.time, reading.level) }
-  require every any_level: Level {
-    if before.takes_in(time, any_level) { after.takes_in(time, any_level) }
-  }
-
-  require every any_level: Level {
-    if after.shows(time, any_level) {
-      before.shows(time, any_level) or readings.has(Reading { time, level: any_level })
-    }
-  }
-
-  claim if before.is_disputed(time) { after.is_disputed(time) }
-  claim if after.has_heard(time) {
-    before.has_heard(time) or readings.any(each => each.time == time)
-  }
-
-  claim if after.level_at(time) == level {
-    before.level_at(time) == level or readings.has(Reading { time, level })
-  }
-
-  claim if readings.has(Reading { time, level }) {
-    after.level_at(time) == level or after.is_disputed(time)
-  }
-
-  claim if before.level_at(time) == level {
-    after.level_at(time) == level or after.is_disputed(time)
-  }
-
-  claim if before.allows(time, level)
-      and readings.all(each => each.time != time or each.level == level) {
-    after.allows(time, level)
-  }
-
-  if before.dispute_at(time) is some(dispute) {
-    prove after.takes_in(time, dispute.lowest) and after.takes_in(time, dispute.highest)
-  }
-
-  if after.dispute_at(time) is some(dispute) {
-    prove after.shows(time, dispute.lowest) and after.shows(time, dispute.highest)
-  }
-
-  if after.level_at(time) is some(held) { prove after.shows(time, held) }
 }
