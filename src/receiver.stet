@@ -124,12 +124,9 @@ pub spec fn Receiver.takes_in(self, time: Time, level: Level) -> Bool {
 fn Receiver.add(edit self, reading: Reading) {
   claim @interval == old @interval
   claim every tick: u32 {
-    @cell(tick)
-      == if tick == reading.time / @interval {
-        merged((old self).cell(tick), reading.level)
-      } else {
-        (old self).cell(tick)
-      }
+    was = (old self).extremes(tick)
+    @extremes(tick)
+      == if tick == reading.time / @interval { merged(was, reading.level) } else { was }
   }
 
   tick = reading.time / @interval
@@ -149,12 +146,18 @@ fn Receiver.add(edit self, reading: Reading) {
   }
 }
 
-spec fn merged(cell: Cell, level: Level) -> Cell {
-  match cell {
-    :empty => :known(level)
-    :known(held) if held == level => cell
-    :known(_) | :disputed => :disputed
-  }
+// All that a receiver keeps of the levels heard for a tick. It's disputed just if these two differ.
+spec data Extremes { lowest: Level, highest: Level }
+
+spec fn Receiver.extremes(self, tick: u32) -> Extremes? {
+  if @cell(tick) is :known(level) { return Extremes { lowest: level, highest: level } }
+  dispute = @disputes.get(tick) else return none
+  Extremes { lowest: dispute.lowest, highest: dispute.highest }
+}
+
+spec fn merged(extremes: Extremes?, level: Level) -> Extremes? {
+  was = extremes else Extremes { lowest: level, highest: level }
+  Extremes { lowest: min(was.lowest, level), highest: max(was.highest, level) }
 }
 
 // Removes each reading in the span that has a level, and returns them in order of time. A later
