@@ -16,6 +16,11 @@ type Page = [Cell; page_size]
 
 const empty_page: Page = [Cell.empty; page_size]
 
+// A stretch of ticks, which includes both of its ends. If it has none, the first is the greater.
+data Ticks { first: Int, last: Int }
+
+spec fn Ticks.has(self, tick: Int) -> Bool { @first <= tick <= @last }
+
 // The lowest and the highest level that were heard for a disputed time.
 pub data Dispute { lowest: Level, highest: Level }
 
@@ -186,8 +191,8 @@ pub fn Receiver.take_out(edit self, span: Span) -> List<Reading> {
   claim never panics
   claim terminates
 
-  (first, last) = @ticks_in(span)
-  numbers = @page_numbers(first, last)
+  ticks = @ticks_in(span)
+  numbers = @page_numbers(ticks)
   var taken = List<Reading>()
   for at, number in numbers {
     // The work is done up to the end of the page before this one.
@@ -195,7 +200,7 @@ pub fn Receiver.take_out(edit self, span: Span) -> List<Reading> {
     invariant every later in at..numbers.size { @pages.has(numbers[later]) }
     invariant every tick: u32 {
       @cell(tick)
-        == if first <= tick <= last and at > 0 and tick / page_size <= numbers[at - 1] {
+        == if ticks.has(tick) and at > 0 and tick / page_size <= numbers[at - 1] {
           without_level((old self).cell(tick))
         } else {
           (old self).cell(tick)
@@ -204,7 +209,7 @@ pub fn Receiver.take_out(edit self, span: Span) -> List<Reading> {
 
     invariant every reading in taken {
       (old self).level_at(reading.time) == reading.level
-        and first <= reading.time / @interval <= last
+        and ticks.has(reading.time / @interval)
         and at > 0
         and reading.time / @interval / page_size <= numbers[at - 1]
     }
@@ -215,7 +220,7 @@ pub fn Receiver.take_out(edit self, span: Span) -> List<Reading> {
 
     invariant every i in 1..taken.size { taken[i - 1].time < taken[i].time }
 
-    @take_from_page(number, first, last, edit taken)
+    @take_from_page(number, ticks, edit taken)
   }
 
   taken
@@ -223,20 +228,14 @@ pub fn Receiver.take_out(edit self, span: Span) -> List<Reading> {
 
 // Moves one page's readings for these ticks to the end of `taken`, and drops the page if that
 // empties it.
-fn Receiver.take_from_page(
-  edit self,
-  number: Int,
-  first: Int,
-  last: Int,
-  edit taken: List<Reading>,
-) {
+fn Receiver.take_from_page(edit self, number: Int, ticks: Ticks, edit taken: List<Reading>) {
   require @pages.has(number)
 
   claim @interval == old @interval
   claim every other, _ in old @pages { other == number or @pages.has(other) }
   claim every tick: u32 {
     @cell(tick)
-      == if first <= tick <= last and tick / page_size == number {
+      == if ticks.has(tick) and tick / page_size == number {
         without_level((old self).cell(tick))
       } else {
         (old self).cell(tick)
@@ -246,7 +245,7 @@ fn Receiver.take_from_page(
   claim taken.size >= old taken.size and taken[..old taken.size] == old taken
   claim every i in old taken.size..taken.size {
     (old self).level_at(taken[i].time) == taken[i].level
-      and first <= taken[i].time / @interval <= last
+      and ticks.has(taken[i].time / @interval)
       and taken[i].time / @interval / page_size == number
   }
 
@@ -262,7 +261,7 @@ fn Receiver.take_from_page(
   for offset in 0..page_size {
     invariant every i in 0..page_size {
       page[i]
-        == if i < offset and first <= number * page_size + i <= last {
+        == if i < offset and ticks.has(number * page_size + i) {
           without_level(before[i])
         } else {
           before[i]
@@ -272,7 +271,7 @@ fn Receiver.take_from_page(
     invariant taken.size >= old taken.size and taken[..old taken.size] == old taken
     invariant every i in old taken.size..taken.size {
       (old self).level_at(taken[i].time) == taken[i].level
-        and first <= taken[i].time / interval <= last
+        and ticks.has(taken[i].time / interval)
         and number * page_size <= taken[i].time / interval < number * page_size + offset
     }
 
@@ -284,7 +283,7 @@ fn Receiver.take_from_page(
     invariant every i in old taken.size + 1..taken.size { taken[i - 1].time < taken[i].time }
 
     tick = number * page_size + offset
-    if page[offset] is :known(level) and first <= tick <= last {
+    if page[offset] is :known(level) and ticks.first <= tick <= ticks.last {
       taken.push(Reading { time: Time(tick * interval), level })
       page[offset] = :empty
     }
@@ -335,7 +334,7 @@ pub fn Receiver.span(self) -> Span? {
   last_page = try numbers.max()
   first = @pages[first_page].find_where(cell => cell != :empty) else panic("a page is empty")
   last = @pages[last_page].find_last_where(cell => cell != :empty) else panic("a page is empty")
-  @span_of_ticks(first_page * page_size + first, last_page * page_size + last)
+  @span_of(Ticks { first: first_page * page_size + first, last: last_page * page_size + last })
 }
 
 // However much a receiver has held before, it has no more pages than its span needs now.
@@ -371,15 +370,15 @@ pub fn Receiver.series(self, span: Span) -> List<Sample> {
 
   claim never panics
 
-  (first, last) = @ticks_in(span)
+  ticks = @ticks_in(span)
   var samples = List<Sample>()
-  for tick in first..last + 1 {
+  for tick in ticks.first..ticks.last + 1 {
     time = Time(tick * @interval)
     samples.push(Sample { time, level: @level_at(time) })
   }
 
   prove every time: Time {
-    if @is_in_series(span, time) { samples.get(time / @interval - first)?.time == time }
+    if @is_in_series(span, time) { samples.get(time / @interval - ticks.first)?.time == time }
   }
 
   samples
@@ -407,59 +406,59 @@ pub fn Receiver.gaps(self, span: Span) -> List<Span> {
   claim every i in 1..result.size { result[i - 1].last + @interval < result[i].first }
   claim never panics
 
-  (first, last) = @ticks_in(span)
-  @missing_runs(first, last).map(run => @span_of_ticks(run.first, run.last))
+  @missing_runs(@ticks_in(span)).map(run => @span_of(run))
 }
 
-// A stretch of ticks, which includes both of its ends.
-data Ticks { first: Int, last: Int }
+fn Receiver.missing_runs(self, ticks: Ticks) -> List<Ticks> {
+  require 0 <= ticks.first <= u32.max_value(), 0 <= ticks.last <= u32.max_value()
 
-fn Receiver.missing_runs(self, first: Int, last: Int) -> List<Ticks> {
-  require 0 <= first <= u32.max_value(), 0 <= last <= u32.max_value()
+  claim @are_missing_runs(result, ticks)
 
-  claim @are_missing_runs(result, first, last)
-
-  numbers = @page_numbers(first, last)
-  var runs = List<Ticks>(), gap_start = first
+  numbers = @page_numbers(ticks)
+  var runs = List<Ticks>(), gap_start = ticks.first
   for at, number in numbers {
     // The runs are right up to `gap_start`, and nothing is known from there up to this page.
-    invariant @are_missing_runs(runs, first, gap_start - 1)
-      and first <= gap_start <= max(first, last + 1)
+    invariant @are_missing_runs(runs, Ticks { ..ticks, last: gap_start - 1 })
+      and ticks.first <= gap_start <= max(ticks.first, ticks.last + 1)
     invariant runs.size <= gap_start and every run in runs { run.last + 1 < gap_start }
-    invariant gap_start == first or (at > 0 and gap_start <= (numbers[at - 1] + 1) * page_size)
-    invariant every tick in gap_start..last + 1 {
+    invariant gap_start == ticks.first
+      or (at > 0 and gap_start <= (numbers[at - 1] + 1) * page_size)
+    invariant every tick in gap_start..ticks.last + 1 {
       not @is_known(tick) or at == 0 or tick / page_size > numbers[at - 1]
     }
 
-    prove every tick in gap_start..last + 1 { not @is_known(tick) or tick / page_size >= number }
+    prove every tick in gap_start..ticks.last + 1 {
+      not @is_known(tick) or tick / page_size >= number
+    }
+
     for offset, cell in @pages[number] {
-      invariant @are_missing_runs(runs, first, gap_start - 1)
-        and first <= gap_start <= max(first, last + 1)
-      invariant gap_start <= max(first, number * page_size + offset)
-      invariant every tick in gap_start..last + 1 {
+      invariant @are_missing_runs(runs, Ticks { ..ticks, last: gap_start - 1 })
+        and ticks.first <= gap_start <= max(ticks.first, ticks.last + 1)
+      invariant gap_start <= max(ticks.first, number * page_size + offset)
+      invariant every tick in gap_start..ticks.last + 1 {
         not @is_known(tick) or tick >= number * page_size + offset
       }
 
       tick = number * page_size + offset
-      prove not (first <= tick <= last) or @is_known(tick) == (cell is :known(_))
-      if cell is :known(_) and first <= tick <= last {
+      prove not ticks.has(tick) or @is_known(tick) == (cell is :known(_))
+      if cell is :known(_) and ticks.first <= tick <= ticks.last {
         if gap_start < tick { runs.push(Ticks { first: gap_start, last: tick - 1 }) }
         gap_start = tick + 1
       }
     }
   }
 
-  prove every tick in gap_start..last + 1 { not @is_known(tick) }
-  if gap_start <= last { runs.push(Ticks { first: gap_start, last }) }
+  prove every tick in gap_start..ticks.last + 1 { not @is_known(tick) }
+  if gap_start <= ticks.last { runs.push(Ticks { first: gap_start, last: ticks.last }) }
   runs
 }
 
-// Whether these are the runs of missing ticks from `first` to `last`, in order and each one whole.
-spec fn Receiver.are_missing_runs(self, runs: [Ticks], first: Int, last: Int) -> Bool {
-  (every run in runs { first <= run.first <= run.last <= last })
+// Whether these are the runs of missing ticks in a stretch, in order and each one whole.
+spec fn Receiver.are_missing_runs(self, runs: [Ticks], ticks: Ticks) -> Bool {
+  (every run in runs { ticks.first <= run.first <= run.last <= ticks.last })
     and (every i in 1..runs.size { runs[i - 1].last + 1 < runs[i].first })
-    and every tick in first..last + 1 {
-      @is_known(tick) != runs.any(run => run.first <= tick <= run.last)
+    and every tick in ticks.first..ticks.last + 1 {
+      @is_known(tick) != runs.any(run => run.has(tick))
     }
 }
 
@@ -468,24 +467,25 @@ spec fn Receiver.is_known(self, tick: Int) -> Bool {
 }
 
 // Returns the numbers of the pages that there are for these ticks, in order.
-fn Receiver.page_numbers(self, first: Int, last: Int) -> List<Int> {
-  claim every number in result { @pages.has(number) and number <= last / page_size }
+fn Receiver.page_numbers(self, ticks: Ticks) -> List<Int> {
+  claim every number in result { @pages.has(number) and number <= ticks.last / page_size }
   claim every number, _ in @pages {
-    if first / page_size <= number <= last / page_size { result.has(number) }
+    if ticks.first / page_size <= number <= ticks.last / page_size { result.has(number) }
   }
 
   claim every later in 0..result.size {
     every earlier in 0..later { result[earlier] < result[later] }
   }
 
-  @pages.keys().filter(number => first / page_size <= number <= last / page_size).sorted()
+  first_page = ticks.first / page_size
+  last_page = ticks.last / page_size
+  @pages.keys().filter(number => first_page <= number <= last_page).sorted()
 }
 
-// Returns the first and the last tick in a span. If it has none, the first is the greater.
-fn Receiver.ticks_in(self, span: Span) -> (Int, Int) {
-  (Int(span.first).ceil_div(@interval), Int(span.last) / @interval)
+fn Receiver.ticks_in(self, span: Span) -> Ticks {
+  Ticks { first: Int(span.first).ceil_div(@interval), last: Int(span.last) / @interval }
 }
 
-fn Receiver.span_of_ticks(self, first: Int, last: Int) -> Span {
-  Span { first: Time(first * @interval), last: Time(last * @interval) }
+fn Receiver.span_of(self, ticks: Ticks) -> Span {
+  Span { first: Time(ticks.first * @interval), last: Time(ticks.last * @interval) }
 }
