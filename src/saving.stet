@@ -98,17 +98,11 @@ pub fn Outbox.restore(first: [u8], second: [u8], settings: Settings) -> Restored
     fails RingTooShort | NoSoundImage | IntervalChanged {
   claim if settings.capacity < schedule.min_capacity(settings) {
     fails RingTooShort
-  } else if last_saved(first, second) is some((saved, store, _)) {
-    if saved.state.interval != settings.interval {
+  } else if last_saved(first, second) is some(last) {
+    if last.saved.state.interval != settings.interval {
       fails IntervalChanged
     } else {
-      succeeds
-        and result.store == store
-        and result.outbox.resumes(saved, settings)
-        and result.lost
-          == saved.entries[..leaving_count(saved, settings)]
-            .filter(entry => entry.sends == 0)
-            .map(entry => entry.reading)
+      succeeds and result.store == last.store and result.resumes(last.saved, settings)
     }
   } else {
     fails NoSoundImage
@@ -124,53 +118,62 @@ pub fn Outbox.restore(first: [u8], second: [u8], settings: Settings) -> Restored
   claim terminates
 
   check_capacity(settings)
-  (saved, store, is_other_sound) = last_saved(first, second) else fail NoSoundImage {}
-  if saved.state.interval != settings.interval {
-    fail IntervalChanged { saved: saved.state.interval, wanted: settings.interval }
+  last = last_saved(first, second) else fail NoSoundImage {}
+  if last.saved.state.interval != settings.interval {
+    fail IntervalChanged { saved: last.saved.state.interval, wanted: settings.interval }
   }
 
-  leaving = saved.entries[..leaving_count(saved, settings)]
-  lost = leaving.filter(entry => entry.sends == 0).map(entry => entry.reading)
-  Restored { outbox: resume(saved, settings), store, is_other_sound, lost }
+  resume(last, settings)
 }
 
-// Whether this outbox has the newest of an image's readings that fit, and has counted the others.
-spec fn Outbox.resumes(self, saved: Image, settings: Settings) -> Bool {
+// Whether the outbox has the newest of an image's readings that fit, and each of the others has
+// been handed back or counted if it has to be.
+spec fn Restored.resumes(self, saved: Image, settings: Settings) -> Bool {
   state = saved.state
   left = max(saved.entries.size - settings.capacity, 0)
   cut_short =
     saved.entries[..left].count(entry => schedule.counts_as_cut_short(entry, settings.outage))
-  @settings == settings
-    and @save_number == saved.number
-    and marks.are_kept(saved.entries[left..], @ring.list())
-    and @cut_short == state.cut_short + cut_short
-    and @sweep_position == max(state.sweep_position - left, 0)
-    and @margin_left >= state.margin_left
+  @lost == saved.entries[..left].filter(entry => entry.sends == 0).map(entry => entry.reading)
+    and @outbox.cut_short == state.cut_short + cut_short
+    and @outbox.settings == settings
+    and @outbox.save_number == saved.number
+    and marks.are_kept(saved.entries[left..], @outbox.ring.list())
+    and @outbox.sweep_position == max(state.sweep_position - left, 0)
+    and @outbox.margin_left >= state.margin_left
     and if state.sudden_change == settings.sudden_change
         and state.sudden_margin == settings.sudden_margin {
-          @ring.list() == saved.entries[left..] and @margin_left == state.margin_left
+          @outbox.ring.list() == saved.entries[left..] and @outbox.margin_left == state.margin_left
         }
 }
 
-// Returns the image to go on from, its store, and whether the other store is sound too.
-fn last_saved(first: [u8], second: [u8]) -> (Image, Store, Bool)? {
+// The image to go on from. The other two fields are as in `Restored`.
+data LastSave { saved: Image, store: Store, is_other_sound: Bool }
+
+fn last_saved(first: [u8], second: [u8]) -> LastSave? {
   claim (result is none) == (image.load(first) is none and image.load(second) is none)
-  claim if result is some((saved, store, is_other_sound)) {
-    image.load(if store == :first { first } else { second }) == saved
-      and is_other_sound == (image.load(if store == :first { second } else { first }) is not none)
+  claim if result is some(last) {
+    image.load(if last.store == :first { first } else { second }) == last.saved
+      and last.is_other_sound
+        == (image.load(if last.store == :first { second } else { first }) is not none)
   }
 
   // Of two saves, the later wins, however many came between. In a tie, the first store does.
-  claim if image.load(first) is some(a)
-      and image.load(second) is some(b)
-      and result is some((_, store, _)) {
-    (if 0 < saves_since(a.number, b.number) < 1 << 63 { store == :second })
-      and if saves_since(b.number, a.number) < 1 << 63 { store == :first }
+  claim if image.load(first) is some(a) and image.load(second) is some(b) and result is some(last) {
+    (if 0 < saves_since(a.number, b.number) < 1 << 63 { last.store == :second })
+      and if saves_since(b.number, a.number) < 1 << 63 { last.store == :first }
   }
 
-  in_first = image.load(first) else return (try image.load(second), :second, false)
-  in_second = image.load(second) else return (in_first, :first, false)
-  if in_second.is_after(in_first) { (in_second, :second, true) } else { (in_first, :first, true) }
+  in_first = image.load(first)
+    else return LastSave { saved: try image.load(second), store: :second, is_other_sound: false }
+
+  in_second = image.load(second)
+    else return LastSave { saved: in_first, store: :first, is_other_sound: false }
+
+  if in_second.is_after(in_first) {
+    LastSave { saved: in_second, store: :second, is_other_sound: true }
+  } else {
+    LastSave { saved: in_first, store: :first, is_other_sound: true }
+  }
 }
 
 // How many saves it takes to get from one number to the other, as the count goes round.
@@ -178,25 +181,25 @@ internal spec fn saves_since(earlier: u64, later: u64) -> Int {
   Int(later) - earlier + if later < earlier { 1 << 64 } else { 0 }
 }
 
-// How many of the oldest readings the new ring has no room for.
-fn leaving_count(saved: Image, settings: Settings) -> Size {
-  max(saved.entries.size - settings.capacity, 0)
-}
+fn resume(last: LastSave, settings: Settings) -> Restored {
+  proved require image.is_lawful(last.saved.state, last.saved.entries)
+  proved require image.has_counts_left(last.saved.state, last.saved.entries)
+  proved require last.saved.state.interval == settings.interval
 
-fn resume(saved: Image, settings: Settings) -> Outbox {
-  proved require image.is_lawful(saved.state, saved.entries)
-  proved require image.has_counts_left(saved.state, saved.entries)
-  proved require saved.state.interval == settings.interval
+  claim result.resumes(last.saved, settings)
+  claim result.store == last.store and result.is_other_sound == last.is_other_sound
 
-  claim result.resumes(saved, settings)
-
+  saved = last.saved
   state = saved.state
-  leaving = leaving_count(saved, settings)
-  cut_short = saved.entries[..leaving].count(entry => schedule.is_cut_short(entry, settings))
+
+  // The oldest readings leave if the new ring has no room for them, as if they were overwritten.
+  leaving = saved.entries[..max(saved.entries.size - settings.capacity, 0)]
+  lost = leaving.filter(entry => entry.sends == 0).map(entry => entry.reading)
+  cut_short = leaving.count(entry => schedule.is_cut_short(entry, settings))
 
   // With the same settings, marking again could find a change between two readings that only became
   // neighbors when one between them was overwritten.
-  var kept = copy saved.entries[leaving..], margin_left = state.margin_left
+  var kept = copy saved.entries[leaving.size..], margin_left = state.margin_left
   if state.sudden_change != settings.sudden_change
       or state.sudden_margin != settings.sudden_margin {
     margin_left = max(margin_left, marks.add_for_all(edit kept, settings))
@@ -216,14 +219,16 @@ fn resume(saved: Image, settings: Settings) -> Outbox {
     latest_time = max(latest_time, entry.reading.time)
   }
 
-  Outbox {
+  outbox = Outbox {
     settings,
     ring,
     unsent,
     cut_short: state.cut_short + u64(cut_short),
     latest_time,
     margin_left,
-    sweep_position: max(state.sweep_position - leaving, 0),
+    sweep_position: max(state.sweep_position - leaving.size, 0),
     save_number: saved.number,
   }
+
+  Restored { outbox, store: last.store, is_other_sound: last.is_other_sound, lost }
 }
