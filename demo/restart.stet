@@ -64,18 +64,12 @@ fn Gauge.each_minute(edit self, now: Time, edit flash: Flash, radio: fn([u8])) {
 const outage = Span { first: 18_000, last: 25_199 }
 const power_cut_time: Time = 25_140
 
-fn main() { _ = run(clock_lag: 0) }
-
-// After the power cut, the gauge's clock is `clock_lag` seconds behind. Returns what that clock
-// said as each message was sent.
-fn run(clock_lag: Time) -> List<Time> {
-  var flash = Flash {}, receiver = Receiver(interval: 60), sent_at = List<Time>()
+fn main() {
+  var flash = Flash {}, receiver = Receiver(interval: 60)
   var gauge = start_up(edit flash)
   for now in Time(0)..60_000 by 60 {
     flash.is_losing_power = now == power_cut_time
-    clock = if now > power_cut_time { now - clock_lag } else { now }
-    gauge.each_minute(clock, edit flash, message => {
-      sent_at.push(clock)
+    gauge.each_minute(now, edit flash, message => {
       if outage.first <= now <= outage.last { return }
       receiver.receive(message) catch e { Log.line("a message was refused: {e}") }
     }) catch PowerCut(_) {
@@ -87,8 +81,6 @@ fn run(clock_lag: Time) -> List<Time> {
   for gap in receiver.gaps(Span { first: 0, last: 54_000 }) {
     Console.print("The shore is missing {gap.first} to {gap.last}.")
   }
-
-  sent_at
 }
 
 fn sea_level(time: Time) -> Level {

@@ -17,12 +17,33 @@ fn refusal(time: Int) -> Text {
   "the reading for {time} was refused: \"the ring already has a reading for that time\""
 }
 
-test "a clock that's behind after the power cut stops nothing, and leaves no gap" {
+// Goes through main's storm, but after the power cut the gauge's clock is `clock_lag` seconds
+// behind. Returns what that clock said as each message was sent.
+fn run_with_lag(clock_lag: Time, edit receiver: Receiver) -> List<Time> {
+  var flash = Flash {}, sent_at = List<Time>()
+  var gauge = start_up(edit flash)
+  for now in Time(0)..60_000 by 60 {
+    flash.is_losing_power = now == power_cut_time
+    clock = if now > power_cut_time { now - clock_lag } else { now }
+    gauge.each_minute(clock, edit flash, message => {
+      sent_at.push(clock)
+      if outage.first <= now <= outage.last { return }
+      expect receiver.receive(message) succeeds
+    }) catch PowerCut(_) {
+      gauge = start_up(edit flash)
+    }
+  }
+
+  sent_at
+}
+
+test "a clock that's behind after the power cut stops nothing, and leaves no gap"
+    with Console = FakeStdout.new(), Log = FakeLog.new() {
   (clock_lag, refused) = each((120, [25_080]), (300, [24_900, 24_960, 25_020, 25_080]))
-  var stdout = FakeStdout.new(), log = FakeLog.new()
-  sent_at = with Console = edit stdout, Log = edit log { run(Time(clock_lag)) }
-  expect log.lines.filter(line => line.contains("refused")) == refused.map(time => refusal(time))
-  expect not stdout.out.contains("missing")
+  var receiver = Receiver(60)
+  sent_at = run_with_lag(Time(clock_lag), edit receiver)
+  expect Log.lines.filter(line => line.contains("refused")) == refused.map(time => refusal(time))
+  expect receiver.gaps(Span { first: 0, last: 54_000 }) == []
 
   // Five minutes behind, the clock comes to one slot twice.
   expect sent_at.count(time => time == 24_900) == if clock_lag == 300 { 2 } else { 1 }
