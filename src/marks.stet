@@ -104,7 +104,15 @@ fn mark_around(center: Size, edit ring: Ring, settings: Settings) -> Size {
 
   start = max(center + 1 - settings.sudden_margin, 0)
   end = min(center + settings.sudden_margin, ring.size)
-  for position in start..end { ring.at(position).is_sudden = true }
+  for position in start..end {
+    // Without this, the proof is only sometimes found, and a user's `stet add` may miss it.
+    invariant every at in 0..ring.size {
+      ring.at(at) == marked_if(start <= at < position, (old ring).at(at))
+    }
+
+    ring.at(position).is_sudden = true
+  }
+
   start
 }
 
