@@ -23,7 +23,7 @@ pub spec fn are_kept(were: [Entry], entries: [Entry]) -> Bool {
 // ## One new reading
 
 // Whether a new reading is next in time to the one at this position, with a sudden change between.
-spec fn is_change(neighbor: Int, ring: Ring, reading: Reading, settings: Settings) -> Bool {
+pub spec fn is_change(neighbor: Int, ring: Ring, reading: Reading, settings: Settings) -> Bool {
   ring.is_next_to(neighbor, reading.time)
     and is_sudden(ring.at(neighbor).reading, reading, settings)
 }
@@ -40,57 +40,14 @@ pub spec fn is_in_margin(position: Int, ring: Ring, reading: Reading, settings: 
   }
 }
 
-// Marks the margins of any sudden change that a reading makes, before it joins the ring. If it
-// makes one, this returns the position that the marks start from.
-//
-// It's compared with the nearest in time on each side. The one that was recorded last may be
-// neither, and a change would be lost if it was averaged over the distance to that.
-pub fn add_for_new(
-  edit ring: Ring,
-  reading: Reading,
-  neighbors: Neighbors,
-  settings: Settings,
-) -> Size? {
-  proved require ring.are_neighbors(neighbors, reading.time)
-  proved require reading.time % settings.interval == 0
-  proved require every position in 0..ring.size {
-    time = ring.at(position).reading.time
-    time % settings.interval == 0 and time != reading.time
-  }
+// Marks the margins of any sudden change between a reading that's about to join the ring and this
+// neighbor of it. If there is one, it returns the first position in those margins.
+pub fn add_for_new(edit ring: Ring, neighbor: Size, reading: Reading, settings: Settings) -> Size? {
+  require neighbor < ring.size
 
-  claim ring.size == old ring.size and ring.capacity() == (old ring).capacity()
-  claim (result is not none) == makes_change(old ring, reading, settings)
-  claim every position in 0..ring.size {
-    gains_mark = is_in_margin(position, old ring, reading, settings)
-    ring.at(position) == marked_if(gains_mark, (old ring).at(position))
-  }
-
-  claim every position in 0..ring.size {
-    if is_step(ring.at(position).reading, reading, settings.interval, settings.sudden_change) {
-      ring.at(position).is_sudden and result is not none
-    }
-  }
-
-  prove every position in 0..ring.size {
-    if is_step(ring.at(position).reading, reading, settings.interval, settings.sudden_change) {
-      is_change(position, ring, reading, settings)
-    }
-  }
-
-  var first_marked: Size? = none
-  if neighbors.earlier is some(position)
-      and is_sudden(ring.at(position).reading, reading, settings) {
-    first_marked = mark_around(position, edit ring, settings)
-  }
-
-  if neighbors.later is some(position) and is_sudden(ring.at(position).reading, reading, settings) {
-    start = mark_around(position, edit ring, settings)
-    first_marked = min(first_marked else start, start)
-  }
-
-  // The new reading is the other end of each change.
-  if first_marked is not none { _ = mark_around(ring.size, edit ring, settings) }
-  first_marked
+  if not is_sudden(ring.at(neighbor).reading, reading, settings) { return none }
+  _ = mark_around(ring.size, edit ring, settings)
+  mark_around(neighbor, edit ring, settings)
 }
 
 // Returns the position that the margin starts from.

@@ -198,12 +198,40 @@ fn cut_short_too_often() -> never {
   panic("the count of readings that were cut short overflowed")
 }
 
+// Compares a new reading with the nearest in time on each side. The one that was recorded last may
+// be neither, and a change would be lost if it was averaged over the distance to that.
 fn Outbox.mark_sudden_changes(edit self, reading: Reading) {
   proved require reading.time % @settings.interval == 0
   proved require every position in 0..@ring.size { @ring.at(position).reading.time != reading.time }
 
+  spec is_change = marks.makes_change(old @ring, reading, old @settings)
+
+  claim @unsent == old @unsent and @ring.size == old @ring.size
+  claim @margin_left == max(old @margin_left, if is_change { @settings.sudden_margin } else { 0 })
+  claim every position in 0..@ring.size {
+    gains_mark = marks.is_in_margin(position, old @ring, reading, @settings)
+    @ring.at(position) == marks.marked_if(gains_mark, (old @ring).at(position))
+  }
+
+  claim every position in 0..@ring.size {
+    if is_step(@ring.at(position).reading, reading, @settings.interval, @settings.sudden_change) {
+      @ring.at(position).is_sudden and @margin_left > 0
+    }
+  }
+
+  prove every position in 0..@ring.size {
+    if is_step(@ring.at(position).reading, reading, @settings.interval, @settings.sudden_change) {
+      marks.is_change(position, @ring, reading, @settings)
+    }
+  }
+
   neighbors = @neighbors(reading.time)
-  first_marked = marks.add_for_new(edit @ring, reading, neighbors, @settings) else return
+  if neighbors.earlier is some(position) { @mark_if_sudden(position, reading) }
+  if neighbors.later is some(position) { @mark_if_sudden(position, reading) }
+}
+
+fn Outbox.mark_if_sudden(edit self, neighbor: Size, reading: Reading) {
+  first_marked = marks.add_for_new(edit @ring, neighbor, reading, @settings) else return
   @first_unfinished = min(@first_unfinished, first_marked)
 
   // A longer margin may be left over from the settings that the outbox was saved with.
@@ -211,7 +239,10 @@ fn Outbox.mark_sudden_changes(edit self, reading: Reading) {
 }
 
 fn Outbox.neighbors(self, time: Time) -> Neighbors {
-  claim @ring.are_neighbors(result, time)
+  claim every position in 0..@ring.size {
+    (result.earlier == position or result.later == position)
+      == (@ring.is_next_to(position, time) and @ring.at(position).reading.time != time)
+  }
 
   // Nearly every reading comes in order, and needs no search.
   newest = @ring.size - 1

@@ -60,15 +60,6 @@ pub spec fn Ring.is_next_to(self, position: Int, time: Time) -> Bool {
 // The positions of the readings that are nearest to a time, on each side of it.
 pub data Neighbors { earlier: Size? = none, later: Size? = none }
 
-pub spec fn Ring.are_neighbors(self, neighbors: Neighbors, time: Time) -> Bool {
-  (if neighbors.earlier is some(position) { position < @size })
-    and (if neighbors.later is some(position) { position < @size })
-    and every position in 0..@size {
-      (neighbors.earlier == position or neighbors.later == position)
-        == (@is_next_to(position, time) and @at(position).reading.time != time)
-    }
-}
-
 pub fn Ring.neighbors(self, time: Time) -> Neighbors {
   claim if result.earlier is some(at) { @is_next_to(at, time) and @at(at).reading.time < time }
   claim if result.later is some(at) { @is_next_to(at, time) and @at(at).reading.time > time }
