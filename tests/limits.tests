@@ -1,4 +1,4 @@
-// Shows some limits that users need to know. demo/archive.tests has the archiving example's.
+// Shows the limits that README.md warns of. demo/archive.tests has the archiving example's.
 import tidegauge { Level, Outbox, Receiver, Settings, Span, Time }
 import ./gauge { Timetable, deliver, keep, run, usual }
 
