@@ -12,6 +12,11 @@ awk '
   file       { sub("sea/tidegauge", "tidegauge"); print > file }
 ' README.md
 
+# The first example also has to print just what README.md shows.
+shown=$(sed -n '/^```text/,/^```$/p' README.md | grep -v '^```')
+printed=$(stet run tmp/example_readme_1.stet)
+[ "$printed" = "$shown" ] || { echo "README.md's first example printed: $printed"; exit 1; }
+
 mistakes='tidegauge.RingTooShort | tidegauge.IntervalChanged'
 mistakes="$mistakes | tidegauge.SlotTooSmall | tidegauge.StoreTooSmall"
 status=0
