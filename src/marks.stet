@@ -43,7 +43,7 @@ pub spec fn is_in_margin(position: Int, ring: Ring, reading: Reading, settings: 
 // Marks the margins of any sudden change between a reading that's about to join the ring and this
 // neighbor of it. If there is one, it returns the first position in those margins.
 pub fn add_for_new(edit ring: Ring, neighbor: Size, reading: Reading, settings: Settings) -> Size? {
-  require neighbor < ring.size
+  proved require neighbor < ring.size
 
   if not is_sudden(ring.at(neighbor).reading, reading, settings) { return none }
   _ = mark_around(ring.size, edit ring, settings)

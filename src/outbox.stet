@@ -231,6 +231,8 @@ fn Outbox.mark_sudden_changes(edit self, reading: Reading) {
 }
 
 fn Outbox.mark_if_sudden(edit self, neighbor: Size, reading: Reading) {
+  proved require neighbor < @ring.size
+
   first_marked = marks.add_for_new(edit @ring, neighbor, reading, @settings) else return
   @first_unfinished = min(@first_unfinished, first_marked)
 
